@@ -1,0 +1,26 @@
+// Realistic values for the other tests to share.
+import ./fuel { Fuel }
+
+pub const propane = Fuel {
+  name: "propane",
+  molar_mass_g_mol: 44.1,
+  latent_heat_j_g: 375.0,
+  specific_heat_j_g_k: 2.5,
+  heating_value_kj_g: 46.3,
+  vapor_pressure_c_kpa: [
+    (-50.0, 70.6),
+    (-20.0, 244.5),
+    (0.0, 474.5),
+    (20.0, 836.5),
+    (40.0, 1369.0),
+  ],
+}
+
+pub const butane = Fuel {
+  name: "butane",
+  molar_mass_g_mol: 58.1,
+  latent_heat_j_g: 385.0,
+  specific_heat_j_g_k: 2.3,
+  heating_value_kj_g: 45.7,
+  vapor_pressure_c_kpa: [(-50.0, 9.5), (-20.0, 45.2), (0.0, 103.2), (20.0, 207.7), (40.0, 378.5)],
+}
