@@ -1,5 +1,6 @@
 // Realistic values for the other tests to share.
-import ./fuel { Fuel }
+import ./fuel { Celsius, Fuel }
+import ./meal { Altitude, Meal, WaterAmount }
 
 pub const propane = Fuel {
   name: "propane",
@@ -23,4 +24,18 @@ pub const butane = Fuel {
   specific_heat_j_g_k: 2.3,
   heating_value_kj_g: 45.7,
   vapor_pressure_c_kpa: [(-50.0, 9.5), (-20.0, 45.2), (0.0, 103.2), (20.0, 207.7), (40.0, 378.5)],
+}
+
+pub fn tea(water_ml: WaterAmount, air_c: Celsius, altitude_m: Altitude = 0) -> Meal {
+  Meal {
+    day: 1,
+    name: "tea",
+    altitude_m,
+    air_c,
+    canister_c: air_c,
+    water_ml,
+    water_c: 0.0,
+    snow_to_melt_g: 0.0,
+    snow_to_boil_g: 0.0,
+  }
 }

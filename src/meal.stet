@@ -1,0 +1,40 @@
+// What a meal asks of the stove, and the air that it's cooked in.
+import ./fuel { Celsius, Name }
+
+const water_j_g_k = 4.186
+const ice_j_g_k = 2.1
+const melting_j_g = 334.0
+
+pub type Altitude = Int where -500 <= it <= 9000
+pub type WaterAmount = F64 where 0.0 <= it <= 100_000.0
+pub type WaterCelsius = F64 where 0.0 <= it <= 60.0
+
+pub data Meal {
+  day: Int,
+  name: Name,
+  altitude_m: Altitude,
+  air_c: Celsius,
+  canister_c: Celsius,  // This is the canister's temperature when it's lit.
+  water_ml: WaterAmount,
+  water_c: WaterCelsius,
+  snow_to_melt_g: WaterAmount,
+  snow_to_boil_g: WaterAmount,
+}
+
+// This is the International Standard Atmosphere.
+pub fn air_kpa(altitude_m: Altitude) -> F64 {
+  101.325 * (1.0 - 2.25577e-5 * F64(altitude_m)).pow(5.25588)
+}
+
+// This is Antoine's equation for water, with its constants for kilopascals.
+fn boiling_c(altitude_m: Altitude) -> F64 {
+  1730.63 / (7.19621 - air_kpa(altitude_m).log10()) - 233.426
+}
+
+// Returns the heat that has to reach the pot before the water is ready.
+pub fn Meal.heat_needed_j(self) -> F64 {
+  degrees_of_frost = max(-@air_c, 0.0)
+  melting = (@snow_to_melt_g + @snow_to_boil_g) * (degrees_of_frost * ice_j_g_k + melting_j_g)
+  boils_at = boiling_c(@altitude_m)
+  melting + water_j_g_k * (@water_ml * (boils_at - @water_c) + @snow_to_boil_g * boils_at)
+}
