@@ -1,5 +1,6 @@
 // Realistic values for the other tests to share.
 import ./fuel { Celsius, Fuel }
+import ./gas { Gas, Grams, to_micrograms }
 import ./meal { Altitude, Meal, WaterAmount }
 
 pub const propane = Fuel {
@@ -38,4 +39,10 @@ pub fn tea(water_ml: WaterAmount, air_c: Celsius, altitude_m: Altitude = 0) -> M
     snow_to_melt_g: 0.0,
     snow_to_boil_g: 0.0,
   }
+}
+
+pub const fuels: List<Fuel> = [propane, butane]
+
+pub fn blend(propane_g: Grams, butane_g: Grams) -> Gas {
+  Gas { by_fuel: [to_micrograms(propane_g), to_micrograms(butane_g)] }
 }
