@@ -1,4 +1,6 @@
 // Realistic values for the other tests to share.
+import ./burn { Gear, Stove }
+import ./canister { Canister, Kind }
 import ./fuel { Celsius, Fuel }
 import ./gas { Gas, Grams, to_micrograms }
 import ./meal { Altitude, Meal, WaterAmount }
@@ -46,3 +48,25 @@ pub const fuels: List<Fuel> = [propane, butane]
 pub fn blend(propane_g: Grams, butane_g: Grams) -> Gas {
   Gas { by_fuel: [to_micrograms(propane_g), to_micrograms(butane_g)] }
 }
+
+// These are positions in `sample_gear.kinds`.
+pub const winter = 0
+pub const summer = 1
+pub const large = 2
+
+pub const sample_gear = Gear {
+  fuels,
+  kinds: [
+    Kind { name: "winter", full: blend(40.0, 60.0), empty_g: 110.0, air_warming_w_k: 0.3 },
+    Kind { name: "summer", full: blend(0.0, 100.0), empty_g: 100.0, air_warming_w_k: 0.3 },
+    Kind { name: "large", full: blend(46.0, 184.0), empty_g: 150.0, air_warming_w_k: 0.4 },
+  ],
+  stove: Stove {
+    full_burn_g_min: 3.0,
+    full_burn_kpa: 100.0,
+    min_kpa: 15.0,
+    efficiency_percent: 60.0,
+  },
+}
+
+pub fn full(kind: Size) -> Canister { Canister { kind, gas: sample_gear.kinds[kind].full } }

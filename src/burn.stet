@@ -1,0 +1,129 @@
+// Steps one canister's pressure, temperature and blend through one meal.
+import ./canister { Canister, Kind }
+import ./fuel { Fuel, Kilopascals }
+import ./gas { Gas, Vapor, to_grams }
+import ./meal { Meal, air_kpa }
+
+const steel_j_g_k = 0.47
+
+pub type BurnRate = F64 where 0.01 <= it <= 100.0
+pub type Efficiency = F64 where 1.0 <= it <= 100.0
+pub type Feedback = F64 where 0.0 <= it <= 5.0
+
+// A stove's pressures are measured above the air's.
+pub data Stove {
+  full_burn_g_min: BurnRate,
+  full_burn_kpa: Kilopascals,
+  min_kpa: Kilopascals,
+  efficiency_percent: Efficiency,
+  heat_to_canister_percent: Feedback = 0.0,
+} where min_kpa <= full_burn_kpa, "min_kpa can't be above full_burn_kpa"
+
+pub data Gear { fuels: List<Fuel>, kinds: List<Kind>, stove: Stove }
+
+// One moment of a burn.
+pub data State { seconds: F64, pot_j: F64, canister_c: F64, gas: Gas }
+
+// `kpa` is how far the canister's pressure is above the air's.
+pub data Reading { state: State, kpa: F64 }
+
+pub type Ending = ready | low_pressure | out_of_gas | outside_data
+
+// There's a reading from when the stove is lit and one after each step, except where the canister
+// is empty or its pressure isn't known.
+pub data Burn { readings: List<Reading>, ending: Ending }
+
+pub fn Burn.last(self) -> read Reading { @readings[@readings.size - 1] }
+
+// Says that this is the pressure of the reading's own blend and temperature, and is enough to burn.
+spec fn has_flame(reading: Reading, gear: Gear, meal: Meal) -> Bool {
+  reading.state.gas.vapor(gear.fuels, reading.state.canister_c) is some(vapor)
+    and reading.state.gas.total() > 0
+    and vapor.kpa - air_kpa(meal.altitude_m) >= gear.stove.min_kpa
+}
+
+// Says that the burn starts from this canister's gas, and has a flame until the water is ready.
+pub spec fn Burn.cooks(self, gear: Gear, canister: Canister, meal: Meal) -> Bool {
+  @readings.size > 0
+    and @readings[0].state.gas == canister.gas
+    and @last().state.pot_j >= meal.heat_needed_j()
+    and every reading in @readings { has_flame(reading, gear, meal) }
+}
+
+pub fn simulate_burn(gear: Gear, canister: Canister, meal: Meal) -> Burn {
+  claim if result.ending is :ready { result.cooks(gear, canister, meal) }
+  claim every reading in result.readings { reading.state.gas.is_part_of(canister.gas) }
+
+  outside_kpa = air_kpa(meal.altitude_m)
+  needed_j = meal.heat_needed_j()
+  var state = State { seconds: 0.0, pot_j: 0.0, canister_c: meal.canister_c, gas: canister.gas }
+  var readings = List<Reading>()
+  loop {
+    invariant state.gas.is_part_of(canister.gas)
+    invariant (if readings.size > 0 { readings[0].state.gas } else { state.gas }) == canister.gas
+    invariant every reading in readings { reading.state.gas.is_part_of(canister.gas) }
+    invariant every reading in readings { has_flame(reading, gear, meal) }
+
+    if state.gas.total() == 0 { return Burn { readings, ending: :out_of_gas } }
+    vapor = state.gas.vapor(gear.fuels, state.canister_c)
+      else return Burn { readings, ending: :outside_data }
+    kpa = vapor.kpa - outside_kpa
+    readings.push(Reading { state, kpa })
+    if not gear.stove.burns_at(kpa) { return Burn { readings, ending: :low_pressure } }
+    if state.pot_j >= needed_j { return Burn { readings, ending: :ready } }
+
+    kind = gear.kinds[canister.kind]
+    draw = min(kind.step_micrograms(), gear.micrograms_to_heat(vapor, needed_j - state.pot_j))
+    state = state.after_burning(state.gas.without(vapor, draw), kpa, gear, kind, meal.air_c)
+  }
+}
+
+fn Stove.burns_at(self, kpa: F64) -> Bool { kpa >= @min_kpa }
+
+// Flow through a jet goes as the square root of the pressure, until the valve or regulator caps it.
+fn Stove.grams_per_second(self, kpa: F64) -> F64 {
+  @full_burn_g_min / 60.0 * min(kpa / @full_burn_kpa, 1.0).sqrt()
+}
+
+// Returns how much of this vapor has to be burned to put `pot_j` in the pot.
+fn Gear.micrograms_to_heat(self, vapor: Vapor, pot_j: F64) -> F64 {
+  var flame_j_g = 0.0
+  for i, fuel in @fuels {
+    flame_j_g += vapor.shares[i] * fuel.heating_value_kj_g * 1000.0
+  }
+
+  pot_j / (flame_j_g * @stove.efficiency_percent / 100.0) / to_grams(1)
+}
+
+// Returns the state once the gas has burned down to `left`, at a pressure of `kpa`.
+fn State.after_burning(
+  self,
+  take left: Gas,
+  kpa: F64,
+  gear: Gear,
+  kind: Kind,
+  air_c: F64,
+) -> State {
+  var grams = 0.0, flame_j = 0.0, evaporation_j = 0.0, capacity_j_k = kind.empty_g * steel_j_g_k
+  for i, fuel in gear.fuels {
+    burned = to_grams(@gas.by_fuel[i] - left.by_fuel[i])
+    grams += burned
+    flame_j += burned * fuel.heating_value_kj_g * 1000.0
+    evaporation_j += burned * fuel.latent_heat_j_g
+    capacity_j_k += to_grams(left.by_fuel[i]) * fuel.specific_heat_j_g_k
+  }
+
+  seconds = grams / gear.stove.grams_per_second(kpa)
+  air_j_k = kind.air_warming_w_k * seconds
+  gained_j = flame_j * gear.stove.heat_to_canister_percent / 100.0
+    + air_j_k * (air_c - @canister_c)
+    - evaporation_j
+
+  State {
+    seconds: @seconds + seconds,
+    pot_j: @pot_j + flame_j * gear.stove.efficiency_percent / 100.0,
+    // Dividing by air_j_k too makes this a backward Euler step, which can't overshoot the air.
+    canister_c: @canister_c + gained_j / (capacity_j_k + air_j_k),
+    gas: left,
+  }
+}
