@@ -51,7 +51,7 @@ pub spec fn Burn.cooks(self, gear: Gear, canister: Canister, meal: Meal) -> Bool
 }
 
 pub fn simulate_burn(gear: Gear, canister: Canister, meal: Meal) -> Burn {
-  claim if result.ending is :ready { result.cooks(gear, canister, meal) }
+  claim (result.ending is :ready) == result.cooks(gear, canister, meal)
   claim every reading in result.readings { reading.state.gas.is_part_of(canister.gas) }
 
   outside_kpa = air_kpa(meal.altitude_m)

@@ -1,0 +1,134 @@
+// The canisters that she carries. All changes to them go through here, whatever a plan asks for.
+import ./burn { Burn, Gear, simulate_burn }
+import ./canister { Canister }
+import ./gas { Micrograms }
+import ./meal { Meal }
+
+pub type Status = usable | reserve | left_behind
+pub data Slot { canister: Canister, status: Status }
+
+// A canister keeps its slot for the whole hike, so that the slot can serve as its name.
+pub type Pack { pub readonly slots: List<Slot>, pub readonly reserve: Micrograms }
+
+// What would happen if a meal were cooked on the canister in one slot.
+pub data Attempt { slot: Size, burn: Burn, needs_reserve: Bool }
+
+// A meal that's missed has an attempt for each usable canister, to show why.
+pub type Outcome = cooked(Attempt) | missed(List<Attempt>)
+
+pub fn Pack.new(take slots: List<Slot>, reserve: Micrograms) -> Pack { Pack { slots, reserve } }
+
+pub spec fn Pack.exact_usable_gas(self) -> Int {
+  @slots.sum(slot => if slot.status is :usable { slot.canister.gas.by_fuel.sum() } else { 0 })
+}
+
+// This includes the amount that's held in reserve, but not the reserve canisters.
+pub fn Pack.usable_gas(self) -> Int {
+  claim result == @exact_usable_gas()
+
+  @slots.sum(slot => if slot.status is :usable { slot.canister.gas.total() } else { 0 })
+}
+
+// Says that the reserve amount is all there, or as much of it as `earlier` had, and that each
+// reserve canister is as it was.
+pub spec fn Pack.keeps_reserve_of(self, earlier: Pack) -> Bool {
+  @reserve == earlier.reserve
+    and @exact_usable_gas() >= min(earlier.exact_usable_gas(), @reserve)
+    and @slots.size >= earlier.slots.size
+    and every i in 0..earlier.slots.size {
+      if earlier.slots[i].status is :reserve { @slots[i] == earlier.slots[i] }
+    }
+}
+
+// Says that the reserve amount would still be there after this burn of the canister in `slot`.
+spec fn Pack.can_spare(self, slot: Int, burn: Burn) -> Bool {
+  used = @slots[slot].canister.gas.by_fuel.sum() - burn.last().state.gas.by_fuel.sum()
+  used <= @exact_usable_gas() - @reserve
+}
+
+fn Attempt.is_cooked(self) -> Bool { @burn.ending is :ready and not @needs_reserve }
+
+fn Pack.attempt(self, gear: Gear, meal: Meal, slot: Size) -> Attempt {
+  canister = @slots[slot].canister
+  burn = simulate_burn(gear, canister, meal)
+  needs_reserve = burn.ending is :ready
+    and @usable_gas() - canister.gas.total() + burn.last().state.gas.total() < @reserve
+  Attempt { slot, burn, needs_reserve }
+}
+
+// Picks the suggested canister if it can cook the meal, and otherwise the first that can.
+fn Pack.choose(self, gear: Gear, meal: Meal, suggested: Size?) -> Outcome {
+  claim if result is :cooked(chosen) {
+    chosen.slot < @slots.size
+      and @slots[chosen.slot].status is :usable
+      and chosen.burn.cooks(gear, @slots[chosen.slot].canister, meal)
+      and chosen.burn.last().state.gas.is_part_of(@slots[chosen.slot].canister.gas)
+      and @can_spare(chosen.slot, chosen.burn)
+  }
+
+  claim if result is :missed(_) {
+    every i in 0..@slots.size {
+      if @slots[i].status is :usable {
+        burn = simulate_burn(gear, @slots[i].canister, meal)
+        not (burn.ending is :ready and @can_spare(i, burn))
+      }
+    }
+  }
+
+  if suggested is some(slot) and @slots[slot].status is :usable {
+    attempt = @attempt(gear, meal, slot)
+    if attempt.is_cooked() { return :cooked(attempt) }
+  }
+
+  var failures = List<Attempt>()
+  for slot in 0..@slots.size {
+    if @slots[slot].status is not :usable { continue }
+    attempt = @attempt(gear, meal, slot)
+    if attempt.is_cooked() { return :cooked(attempt) }
+    failures.push(attempt)
+  }
+
+  :missed(failures)
+}
+
+pub fn Pack.cook(edit self, gear: Gear, meal: Meal, suggested: Size?) -> Outcome {
+  claim @keeps_reserve_of(old self)
+  claim @slots.size == (old @slots).size
+  claim if result is :missed(_) { @slots == old @slots }
+
+  // The burn starts from this canister's own blend, and leaves its last one there.
+  claim if result is :cooked(chosen) {
+    chosen.burn.cooks(gear, (old @slots)[chosen.slot].canister, meal)
+      and @slots[chosen.slot].canister.gas == chosen.burn.last().state.gas
+      and @slots[chosen.slot].canister.gas.is_part_of((old @slots)[chosen.slot].canister.gas)
+      and every i in 0..@slots.size { i == chosen.slot or @slots[i] == (old @slots)[i] }
+  }
+
+  outcome = @choose(gear, meal, suggested)
+  if outcome is :cooked(chosen) {
+    @slots[chosen.slot].canister.gas = chosen.burn.last().state.gas
+  }
+
+  outcome
+}
+
+pub fn Pack.buy(edit self, gear: Gear, kind: Size) {
+  claim @keeps_reserve_of(old self)
+  claim @slots
+    == old @slots
+      + [Slot { canister: Canister { kind, gas: gear.kinds[kind].full }, status: :usable }]
+
+  @slots.push(Slot { canister: Canister { kind, gas: gear.kinds[kind].full }, status: :usable })
+}
+
+// Leaves a canister behind, unless the reserve needs it.
+pub fn Pack.leave(edit self, slot: Size) {
+  claim @keeps_reserve_of(old self)
+  claim @slots.size == (old @slots).size
+  claim every i in 0..@slots.size { @slots[i].canister == (old @slots)[i].canister }
+
+  if @slots[slot].status is :usable
+      and @usable_gas() - @slots[slot].canister.gas.total() >= @reserve {
+    @slots[slot].status = :left_behind
+  }
+}

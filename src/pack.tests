@@ -1,0 +1,51 @@
+import ./samples { full, sample_gear, summer, tea, winter }
+
+fn usable(kind: Size) -> Slot { Slot { canister: full(kind), status: :usable } }
+
+fn Pack.cook_tea(edit self, air_c: F64, suggested: Size?) -> Size? {
+  :cooked(attempt) = @cook(sample_gear, tea(500.0, air_c), suggested) else return none
+  attempt.slot
+}
+
+test "the suggested canister is used if it can be, and otherwise another" {
+  var pack = Pack([usable(winter), usable(summer)], 0)
+  expect pack.cook_tea(25.0, 1) == 1
+  expect pack.slots[0] == usable(winter)
+  expect pack.cook_tea(-5.0, 1) == 0
+}
+
+test "warm meals strip the propane, and leave gas that won't light in the cold" {
+  var pack = Pack([usable(winter)], 0)
+  for _ in 0..9 { expect pack.cook_tea(20.0, 0) == 0 }
+  before = pack.usable_gas()
+  expect before > 30_000_000
+  expect pack.cook_tea(-8.0, 0) is none
+  expect pack.usable_gas() == before
+}
+
+test "a meal may use all but the reserve, and not a microgram more" {
+  var free = Pack([usable(winter)], 0)
+  expect free.cook_tea(20.0, 0) == 0
+  var exact = Pack([usable(winter)], free.usable_gas())
+  expect exact.cook_tea(20.0, 0) == 0
+  var short = Pack([usable(winter)], free.usable_gas() + 1)
+  expect short.cook_tea(20.0, 0) is none
+}
+
+test "a reserve canister is never lit or left behind" {
+  spare = Slot { canister: full(winter), status: :reserve }
+  var pack = Pack([spare], 0)
+  expect pack.cook_tea(20.0, 0) is none
+  pack.leave(0)
+  expect pack.slots == [spare]
+}
+
+test "a canister is only left behind once another holds the reserve, and then can't be lit" {
+  var pack = Pack([usable(winter)], 20_000_000)
+  pack.leave(0)
+  expect pack.slots[0].status == :usable
+  pack.buy(sample_gear, summer)
+  pack.leave(0)
+  expect pack.slots[0].status == :left_behind
+  expect pack.cook_tea(-5.0, 0) is none
+}
