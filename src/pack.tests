@@ -1,6 +1,4 @@
-import ./samples { full, sample_gear, summer, tea, winter }
-
-fn usable(kind: Size) -> Slot { Slot { canister: full(kind), status: :usable } }
+import ./samples { full, sample_gear, summer, tea, usable, winter }
 
 fn Pack.cook_tea(edit self, air_c: F64, suggested: Size?) -> Size? {
   :cooked(attempt) = @cook(sample_gear, tea(500.0, air_c), suggested) else return none

@@ -4,6 +4,8 @@ import ./canister { Canister, Kind }
 import ./fuel { Celsius, Fuel }
 import ./gas { Gas, Grams, to_micrograms }
 import ./meal { Altitude, Meal, WaterAmount }
+import ./pack { Slot }
+import ./trip { Leg, Stop }
 
 pub const propane = Fuel {
   name: "propane",
@@ -70,3 +72,11 @@ pub const sample_gear = Gear {
 }
 
 pub fn full(kind: Size) -> Canister { Canister { kind, gas: sample_gear.kinds[kind].full } }
+
+pub fn usable(kind: Size) -> Slot { Slot { canister: full(kind), status: :usable } }
+
+// Makes a leg with a day for each meal. It has no stop if `sells` is none.
+pub fn leg_with(sells: List<Size>?, meals: List<Meal>) -> Leg {
+  stop = sells.map(kinds => Stop { name: "town", sells: kinds })
+  Leg { stop, first_day: 1, days: max(meals.size, 1), end_altitude_m: 0, meals }
+}

@@ -1,0 +1,107 @@
+// Follows a plan through the hike, and says what happens. The rules hold for any plan, so nothing
+// here trusts the planner.
+import ./burn { Gear }
+import ./pack { Outcome, Pack, Slot }
+import ./trip { Leg, Trip }
+
+pub data LegPlan {
+  buy: List<Size> = [],           // These are positions in what the stop sells.
+  leave: List<Size> = [],         // These are slots.
+  suggestions: List<Size?> = [],  // There's a slot, or none, for each meal.
+}
+
+// `start` is the pack as she leaves the stop. There's an outcome for each meal.
+pub data LegForecast { arrival: Pack, start: Pack, outcomes: List<Outcome>, end: Pack }
+
+pub data Forecast { legs: List<LegForecast> }
+
+pub fn LegForecast.bought(self) -> [Slot] { @start.slots[@arrival.slots.size..] }
+
+pub fn Forecast.missed_meals(self) -> Int {
+  @legs.sum(leg => leg.outcomes.count(outcome => outcome is :missed(_)))
+}
+
+// Says that each canister that `after` has gained is a full one, of a kind that's sold at the stop.
+spec fn is_bought_at_stop(gear: Gear, leg: Leg, before: Pack, after: Pack) -> Bool {
+  every i in before.slots.size..after.slots.size {
+    canister = after.slots[i].canister
+    leg.stop is some(stop)
+      and stop.sells.has(canister.kind)
+      and gear.kinds.get(canister.kind)?.full == canister.gas
+  }
+}
+
+// Says that a stop hasn't changed the gas in any canister that she already had.
+spec fn has_same_gas(before: Pack, after: Pack) -> Bool {
+  after.slots.size >= before.slots.size
+    and every i in 0..before.slots.size { after.slots[i].canister == before.slots[i].canister }
+}
+
+spec fn LegForecast.follows_rules(self, gear: Gear, leg: Leg) -> Bool {
+  is_bought_at_stop(gear, leg, @arrival, @start)
+    and has_same_gas(@arrival, @start)
+    and @end.slots.size == @start.slots.size
+    and @outcomes.size == leg.meals.size
+    and @start.keeps_reserve_of(@arrival)
+    and @end.keeps_reserve_of(@start)
+}
+
+fn resupply(gear: Gear, leg: Leg, plan: LegPlan, arrival: Pack) -> Pack {
+  claim result.keeps_reserve_of(arrival) and has_same_gas(arrival, result)
+  claim is_bought_at_stop(gear, leg, arrival, result)
+
+  stop = leg.stop else return arrival
+  var pack = arrival
+  for position in plan.buy {
+    invariant pack.keeps_reserve_of(arrival) and has_same_gas(arrival, pack)
+    invariant is_bought_at_stop(gear, leg, arrival, pack)
+
+    pack.buy(gear, stop.sells[position])
+  }
+
+  for slot in plan.leave {
+    invariant pack.keeps_reserve_of(arrival) and has_same_gas(arrival, pack)
+    invariant is_bought_at_stop(gear, leg, arrival, pack)
+
+    pack.leave(slot)
+  }
+
+  pack
+}
+
+fn follow_leg(gear: Gear, leg: Leg, plan: LegPlan, arrival: Pack) -> LegForecast {
+  claim result.arrival == arrival and result.follows_rules(gear, leg)
+
+  start = resupply(gear, leg, plan, arrival)
+  var pack = start, outcomes = List<Outcome>()
+  for i, meal in leg.meals {
+    invariant pack.keeps_reserve_of(start) and pack.slots.size == start.slots.size
+
+    outcomes.push(pack.cook(gear, meal, plan.suggestions[i]))
+  }
+
+  LegForecast { arrival, start, outcomes, end: pack }
+}
+
+pub fn follow(trip: Trip, plans: [LegPlan]) -> Forecast {
+  claim result.legs.size == trip.legs.size
+  claim every i, leg in result.legs {
+    leg.follows_rules(trip.gear, trip.legs[i])
+      and leg.end.keeps_reserve_of(trip.pack)
+      and leg.arrival == if i == 0 { trip.pack } else { result.legs[i - 1].end }
+  }
+
+  var legs = List<LegForecast>()
+  for at, next in trip.legs {
+    invariant legs.size == at
+    invariant every i, leg in legs {
+      leg.follows_rules(trip.gear, trip.legs[i])
+        and leg.end.keeps_reserve_of(trip.pack)
+        and leg.arrival == if i == 0 { trip.pack } else { legs[i - 1].end }
+    }
+
+    legs.push(follow_leg(trip.gear, next, plans[at], legs.last()?.end else trip.pack))
+  }
+
+  Forecast { legs }
+}
