@@ -21,6 +21,12 @@ pub data Stove {
 
 pub data Gear { fuels: List<Fuel>, kinds: List<Kind>, stove: Stove }
 
+// Returns the weight of the canister and its gas, to the nearest gram.
+pub fn Gear.weight_g(self, canister: Canister) -> Int {
+  grams = @kinds[canister.kind].empty_g + to_grams(canister.gas.total())
+  grams.round().to_int() else panic("a weight is finite")
+}
+
 // One moment of a burn.
 pub data State { seconds: F64, pot_j: F64, canister_c: F64, gas: Gas }
 

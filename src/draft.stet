@@ -1,0 +1,131 @@
+// A plan for the hike so far, as the planner builds it.
+//
+// A draft decides what to carry in hindsight. When a meal needs a canister, the draft is charged
+// for carrying it here, from the stop that sold it or from the last leg that it was carried on. A
+// canister that's never needed again turns out to have been left at the next stop.
+import ./canister { Canister }
+import ./forecast { LegPlan }
+import ./gas { Gas }
+import ./trip { Trip }
+
+pub data Purchase { leg: Size, position: Size }
+pub type Source = packed(Size) | bought(Purchase)
+pub data MealId { leg: Size, meal: Size }
+
+pub data Held {
+  canister: Canister,
+  source: Source,
+  next_leg: Size,        // This is the first leg that it hasn't been carried on.
+  tenths_full: Int = 0,  // This is as of the start of the last leg that it was carried on.
+  meals: List<MealId> = [],
+}
+
+// Drafts branch often, so they share their canisters.
+pub data Draft {
+  held: List<Frozen<Held>>,
+  retired: Frozen<List<Frozen<Held>>>,  // No later meal will use these.
+  missed: Int = 0,
+  gram_days: Int = 0,
+  purchases: Int = 0,
+}
+
+pub fn Held.is_carried_on(self, leg: Size) -> Bool { @next_leg > leg }
+
+// Returns the gram-days that it would add to carry this to the end of `leg`.
+pub fn Held.cost_to_carry(self, trip: Trip, leg: Size) -> Int {
+  trip.gear.weight_g(@canister) * trip.legs[@next_leg..leg + 1].sum(each_leg => each_leg.days)
+}
+
+// Returns a new canister of each kind that's been on sale by `leg`, from the last stop that had it.
+pub fn offers(trip: Trip, leg: Size) -> List<Held> {
+  var by_kind = Map<Size, Held>()
+  for at in 0..=leg {
+    stop = trip.legs[at].stop else continue
+    for position, kind in stop.sells {
+      canister = Canister { kind, gas: trip.gear.kinds[kind].full }
+      by_kind[kind] = Held {
+        canister,
+        source: :bought(Purchase { leg: at, position }),
+        next_leg: at,
+      }
+    }
+  }
+
+  by_kind.values()
+}
+
+pub fn Draft.new(trip: Trip) -> Draft {
+  var draft = Draft { held: [], retired: Frozen.of([]) }
+  for at, slot in trip.pack.slots {
+    if slot.status is not :usable { continue }
+    draft.held.push(Frozen.of(Held { canister: slot.canister, source: :packed(at), next_leg: 0 }))
+
+    // Without a stop, there's nowhere to leave it.
+    if trip.legs[0].stop is none { draft.carry(trip, 0, draft.held.size - 1) }
+  }
+
+  draft
+}
+
+pub fn Draft.gas_carried_on(self, leg: Size) -> Int {
+  @held.sum(held => if held.is_carried_on(leg) { held.canister.gas.total() } else { 0 })
+}
+
+pub fn Draft.carry(edit self, trip: Trip, leg: Size, index: Size) {
+  if @held[index].is_carried_on(leg) { return }
+  @gram_days += @held[index].cost_to_carry(trip, leg)
+  @held[index].edit_value(held => {
+    held.next_leg = leg + 1
+    capacity = trip.gear.kinds[held.canister.kind].full.total()
+    held.tenths_full = held.canister.gas.total() * 10 / capacity
+  })
+}
+
+// Returns the new canister's index.
+pub fn Draft.buy(edit self, offer: Held) -> Size {
+  @purchases += 1
+  @held.push(Frozen.of(offer))
+  @held.size - 1
+}
+
+pub fn Draft.cook(edit self, index: Size, meal: MealId, left: Gas) {
+  @held[index].edit_value(held => {
+    held.canister.gas = left
+    held.meals.push(meal)
+  })
+}
+
+pub fn Draft.retire_where(edit self, is_spent: fn(Held) -> Bool) {
+  spent = @held.filter(held => is_spent(held.value))
+  if spent.is_empty() { return }
+  @held.retain(held => not is_spent(held.value))
+  @retired.edit_value(retired => retired.extend(spent))
+}
+
+pub fn Draft.to_plans(self, trip: Trip) -> List<LegPlan> {
+  var plans = trip.legs.map(leg => LegPlan { suggestions: List.filled(leg.meals.size, none) })
+
+  // A pack gives out slots in the order of purchase, which needn't be the order of first use.
+  in_order = (@retired.value + @held).sorted_by(held => if held.source is :bought(purchase) {
+    purchase.leg
+  } else {
+    0
+  })
+
+  var slots_taken = trip.pack.slots.size
+  for held in in_order {
+    slot = match held.source {
+      :packed(at) => at
+      :bought(purchase) => {
+        plans[purchase.leg].buy.push(purchase.position)
+        slots_taken += 1
+        slots_taken - 1
+      }
+    }
+
+    for id in held.meals { plans[id.leg].suggestions[id.meal] = slot }
+    if held.next_leg < plans.size { plans[held.next_leg].leave.push(slot) }
+  }
+
+  plans
+}
