@@ -8,6 +8,9 @@ import ./forecast { LegPlan }
 import ./gas { Gas }
 import ./trip { Trip }
 
+// The planner treats canisters as alike if they hold the same gas, to within this.
+const micrograms_per_level = 10_000_000
+
 pub data Purchase { leg: Size, position: Size }
 pub type Source = packed(Size) | bought(Purchase)
 pub data MealId { leg: Size, meal: Size }
@@ -15,8 +18,7 @@ pub data MealId { leg: Size, meal: Size }
 pub data Held {
   canister: Canister,
   source: Source,
-  next_leg: Size,        // This is the first leg that it hasn't been carried on.
-  tenths_full: Int = 0,  // This is as of the start of the last leg that it was carried on.
+  next_leg: Size,  // This is the first leg that it hasn't been carried on.
   meals: List<MealId> = [],
 }
 
@@ -71,14 +73,18 @@ pub fn Draft.gas_carried_on(self, leg: Size) -> Int {
   @held.sum(held => if held.is_carried_on(leg) { held.canister.gas.total() } else { 0 })
 }
 
+// Returns the kind and the rough level of each canister that's carried on `leg`.
+pub fn Draft.load_on(self, leg: Size) -> List<(Size, Int)> {
+  @held
+    .filter(held => held.is_carried_on(leg))
+    .map(held => (held.canister.kind, held.canister.gas.total() / micrograms_per_level))
+    .sorted()
+}
+
 pub fn Draft.carry(edit self, trip: Trip, leg: Size, index: Size) {
   if @held[index].is_carried_on(leg) { return }
   @gram_days += @held[index].cost_to_carry(trip, leg)
-  @held[index].edit_value(held => {
-    held.next_leg = leg + 1
-    capacity = trip.gear.kinds[held.canister.kind].full.total()
-    held.tenths_full = held.canister.gas.total() * 10 / capacity
-  })
+  @held[index].edit_value(held => held.next_leg = leg + 1)
 }
 
 // Returns the new canister's index.

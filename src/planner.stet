@@ -1,0 +1,215 @@
+// Searches for the plan that cooks the most meals, then carries the least, then buys the fewest
+// canisters. It's a beam search: each meal branches every draft, and the most promising are kept.
+import parallel
+import ./burn { Gear, simulate_burn }
+import ./canister { Canister }
+import ./draft { Draft, Held, MealId, offers }
+import ./forecast { LegPlan }
+import ./gas { Gas, to_grams }
+import ./meal { Meal }
+import ./trip { Trip }
+
+const beam_width = 256
+
+// This many drafts that carry much the same canisters go ahead of the rest, so that one choice of
+// canisters can't crowd out all the others.
+const drafts_per_load = 2
+
+// What the search needs to know on one leg.
+type Stage { trip: read Trip, leg: Size, offers: List<Held>, volatilities: [F64], width: Int }
+
+pub fn plan(trip: Trip) -> List<LegPlan> { search(trip, beam_width).to_plans(trip) }
+
+fn search(trip: Trip, width: Int) -> Draft {
+  volatilities = coldest_pressures(trip)
+  var drafts: List<Draft> = [Draft(trip)]
+  for leg in 0..trip.legs.size {
+    stage = Stage { trip, leg, offers: offers(trip, leg), volatilities, width }
+    for edit draft in drafts { draft.retire_where(held => stage.is_spent(held)) }
+    for meal in 0..trip.legs[leg].meals.size { drafts = stage.serve(drafts, meal) }
+    drafts = stage.cover_reserve(drafts)
+  }
+
+  drafts[0]
+}
+
+// Returns each fuel's vapor pressure at the hike's coldest meal.
+fn coldest_pressures(trip: Trip) -> List<F64> {
+  coldest = trip.legs.flat_map(leg => leg.meals).min_by(meal => meal.canister_c)
+    else return List.filled(trip.gear.fuels.size, 1.0)
+  trip.gear.fuels.map(fuel => {
+    fuel.vapor_kpa(coldest.canister_c) else panic("the data covers each meal's temperature")
+  })
+}
+
+// Returns none if the canister can't cook the meal.
+fn gas_after(gear: Gear, canister: Canister, meal: Meal) -> Gas? {
+  burn = simulate_burn(gear, canister, meal)
+  if burn.ending is :ready { burn.last().state.gas } else { none }
+}
+
+// A canister is of no more use if it's empty, or if a new one like it would be less to carry.
+fn Stage.is_spent(self, held: Held) -> Bool {
+  held.canister.gas.total() == 0 or @offers.any(offer => {
+    offer.canister.kind == held.canister.kind
+      and offer.cost_to_carry(@trip, @leg) < held.cost_to_carry(@trip, @leg)
+  })
+}
+
+// Branches each draft on every canister, held or new, that can cook the meal.
+fn Stage.serve(self, drafts: [Draft], meal: Size) -> List<Draft> {
+  meals = @trip.legs[@leg].meals
+  gas_left = @try_each_canister(drafts, meals[meal])
+  id = MealId { leg: @leg, meal }
+  var branches = List<Draft>()
+  for draft in drafts {
+    count_before = branches.size
+    @for_each_choice(
+      draft,
+      held => {
+        gas_left.get(held.canister) is some(left)
+          and @can_spare(draft, held.canister.gas.total() - left.total())
+      },
+      (take branch, index) => {
+        left = gas_left.get(branch.held[index].canister) else panic("it was chosen for that")
+        branch.cook(index, id, left)
+        branches.push(branch)
+      },
+    )
+
+    if branches.size == count_before { branches.push(Draft { ..draft, missed: draft.missed + 1 }) }
+  }
+
+  @most_promising(branches, meals[meal + 1..])
+}
+
+// Maps each canister that can cook the meal to what it would have left. Most drafts have most of
+// their canisters in common, so this simulates far fewer burns than there are branches.
+fn Stage.try_each_canister(self, drafts: [Draft], meal: Meal) -> Map<Canister, Gas> {
+  var canisters = Set.of(@offers.map(offer => offer.canister))
+  for draft in drafts {
+    for held in draft.held { canisters.add(held.canister) }
+  }
+
+  results = parallel.map(canisters.keys(), canister => {
+    gas_after(@trip.gear, canister, meal).map(left => (canister, left))
+  })
+
+  Map.of_pairs(results.filter_map(pair => pair))
+}
+
+// Once there's been a shop, `cover_reserve` can make up the reserve in hindsight.
+fn Stage.can_spare(self, draft: Draft, micrograms: Int) -> Bool {
+  not @offers.is_empty()
+    or draft.held.sum(held => held.canister.gas.total()) - micrograms >= @trip.pack.reserve
+}
+
+// For each suitable canister that's held or on offer, passes `add` a copy of the draft that carries
+// it on this leg, and its index there.
+fn Stage.for_each_choice(
+  self,
+  draft: Draft,
+  is_suitable: fn(Held) -> Bool,
+  add: fn(take Draft, Size),
+) {
+  for index, held in draft.held {
+    if not is_suitable(held.value) { continue }
+    var branch = draft
+    branch.carry(@trip, @leg, index)
+    add(branch, index)
+  }
+
+  for offer in @offers {
+    if not is_suitable(offer) { continue }
+    var branch = draft
+    index = branch.buy(offer)
+    branch.carry(@trip, @leg, index)
+    add(branch, index)
+  }
+}
+
+// Adds canisters to each draft until it ends the leg with the reserve, or there are none to add.
+fn Stage.cover_reserve(self, take drafts: List<Draft>) -> List<Draft> {
+  var finished = List<Draft>()
+  while not drafts.is_empty() {
+    var branches = List<Draft>()
+    for draft in drafts {
+      count_before = branches.size
+      if draft.gas_carried_on(@leg) < @trip.pack.reserve {
+        @for_each_choice(
+          draft,
+          held => not held.is_carried_on(@leg),
+          (take branch, _) => branches.push(branch),
+        )
+      }
+
+      if branches.size == count_before { finished.push(draft) }
+    }
+
+    drafts = @most_promising(branches, [])
+  }
+
+  @most_promising(finished, [])
+}
+
+// Scores how well the canisters that are carried would do in the cold, so that the search prefers
+// to spend the weakest gas first.
+fn Stage.strength(self, draft: Draft) -> F64 {
+  var strength = 0.0
+  for held in draft.held {
+    if not held.is_carried_on(@leg) { continue }
+    for i, mass in held.canister.gas.by_fuel { strength += to_grams(mass) * @volatilities[i] }
+  }
+
+  strength
+}
+
+// Returns a low estimate of the grams of gas that these meals and the reserve call for.
+fn Stage.gas_needed_g(self, meals: [Meal]) -> F64 {
+  gear = @trip.gear
+  best_kj_g = gear.fuels.max_by(fuel => fuel.heating_value_kj_g)?.heating_value_kj_g
+    else panic("a trip has a fuel")
+  pot_j_g = best_kj_g * 1000.0 * gear.stove.efficiency_percent / 100.0
+  meals.sum(meal => meal.heat_needed_j()) / pot_j_g + to_grams(@trip.pack.reserve)
+}
+
+// Returns the fewest gram-days that one more gram of gas could cost, or 0 if none is on offer.
+fn Stage.cost_per_gram(self) -> F64 {
+  @offers
+      .map(offer => F64(offer.cost_to_carry(@trip, @leg)) / to_grams(offer.canister.gas.total()))
+      .min_by(cost => cost)
+    else 0.0
+}
+
+type Ranked { draft: Draft, gram_days: F64, strength: F64 }
+
+// Keeps at most `width` drafts, with the best one first.
+fn Stage.most_promising(self, take drafts: List<Draft>, meals_to_come: [Meal]) -> List<Draft> {
+  needed_g = @gas_needed_g(meals_to_come)
+  cost_per_gram = @cost_per_gram()
+  var ranking = List<Ranked>()
+  for draft in take drafts {
+    short_g = max(needed_g - to_grams(draft.gas_carried_on(@leg)), 0.0)
+    gram_days = F64(draft.gram_days) + short_g * cost_per_gram
+    strength = @strength(draft)
+    ranking.push(Ranked { draft, gram_days, strength })
+  }
+
+  ranking.sort_by(row => (row.draft.missed, row.gram_days, row.draft.purchases, -row.strength))
+
+  var varied = List<Draft>(), similar = List<Draft>()
+  var strengths_by_load = Map<List<(Size, Int)>, List<F64>>()
+  for ranked in take ranking {
+    edit strengths = strengths_by_load.get_or_insert(ranked.draft.load_on(@leg), [])
+    if strengths.size < drafts_per_load and not strengths.has(ranked.strength) {
+      strengths.push(ranked.strength)
+      varied.push(ranked.draft)
+    } else {
+      similar.push(ranked.draft)
+    }
+  }
+
+  varied.append(similar)
+  varied.truncate(@width)
+  varied
+}

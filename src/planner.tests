@@ -1,0 +1,145 @@
+import random
+import ./forecast { Forecast, follow }
+import ./pack { Pack, Slot }
+import ./samples { full, large, leg_with, sample_gear, summer, tea, usable, winter }
+import ./trip { Leg }
+
+fn trip_with(packed: List<Size>, reserve_g: Int, legs: List<Leg>) -> Trip {
+  Trip {
+    gear: sample_gear,
+    pack: Pack(packed.map(kind => usable(kind)), reserve_g * 1_000_000),
+    legs,
+  }
+}
+
+fn forecast_for(trip: Trip) -> Forecast { follow(trip, plan(trip)) }
+
+fn kinds_bought(forecast: Forecast) -> List<List<Size>> {
+  forecast.legs.map(leg => leg.bought().map(slot => slot.canister.kind))
+}
+
+test "the winter canister is saved for the cold meals" {
+  meals = List.filled(9, tea(500.0, 25.0)) + List.filled(3, tea(500.0, -10.0))
+  expect forecast_for(trip_with([winter, summer], 0, [leg_with(none, meals)])).missed_meals() == 0
+}
+
+test "one large canister beats two small ones, and the reserve counts" {
+  (count, reserve_g, kind) = each((12, 0, summer), (12, 20, large), (16, 0, large))
+  legs = [leg_with([winter, summer, large], List.filled(count, tea(450.0, 35.0)))]
+  expect kinds_bought(forecast_for(trip_with([], reserve_g, legs))) == [[kind]]
+}
+
+test "winter gas is bought early if the last shop before the cold doesn't have it" {
+  legs = [leg_with([winter, summer], []), leg_with([summer], [tea(500.0, -10.0)])]
+  forecast = forecast_for(trip_with([], 0, legs))
+  expect kinds_bought(forecast) == [[winter], []] and forecast.missed_meals() == 0
+}
+
+test "nothing is bought while what she has will do, or for a meal that nothing can cook" {
+  legs = [
+    leg_with([winter], [tea(500.0, 20.0)]),
+    leg_with([winter], [tea(500.0, -45.0), tea(500.0, 20.0)]),
+  ]
+  forecast = forecast_for(trip_with([], 0, legs))
+  expect kinds_bought(forecast) == [[winter], []] and forecast.missed_meals() == 1
+}
+
+test "a reserve can take several canisters" {
+  expect kinds_bought(forecast_for(trip_with([], 250, [leg_with([summer], [])])))
+    == [[summer, summer, summer]]
+}
+
+// Returns the meals that are missed and the gram-days that are carried.
+fn score(trip: Trip, forecast: Forecast) -> (Int, Int) {
+  var gram_days = 0
+  for i, leg in forecast.legs {
+    for slot in leg.start.slots {
+      if slot.status is :usable {
+        gram_days += trip.gear.weight_g(slot.canister) * trip.legs[i].days
+      }
+    }
+  }
+
+  (forecast.missed_meals(), gram_days)
+}
+
+fn random_trip(seed: u64, leg_count: Int, meal_count: Int) -> Trip {
+  var rng = random.new(seed), legs = List<Leg>(), packed = List<Size>()
+  for _ in 0..rng.below(4) { packed.push(rng.below(3)) }
+  for at in 0..leg_count {
+    var sells = List<Size>(), meals = List<Meal>()
+    for kind in 0..3 {
+      if rng.below(2) == 0 { sells.push(kind) }
+    }
+
+    for _ in 0..meal_count {
+      meals.push(tea(F64(300 + rng.below(1500)), F64(rng.below(40) - 12), rng.below(3500)))
+    }
+
+    legs.push(leg_with(if at == 0 and rng.below(2) == 0 { none } else { sells }, meals))
+  }
+
+  trip_with(packed, rng.below(3) * 35, legs)
+}
+
+test "the forecast bears out what the planner expected" (seed: u64) {
+  trip = random_trip(seed, 3, 4)
+  draft = search(trip, 6)
+  plans = draft.to_plans(trip)
+  forecast = follow(trip, plans)
+  expect score(trip, forecast) == (draft.missed, draft.gram_days)
+  for i, leg in forecast.legs {
+    expect plans[i].suggestions == leg.outcomes.map(outcome => if outcome is :cooked(chosen) {
+      some(chosen.slot)
+    } else {
+      none
+    })
+  }
+}
+
+test "even the narrowest search buys the reserve, and any meal that can be bought" (seed: u64) {
+  trip = random_trip(seed, 3, 4)
+  var sold = List<Size>()
+  for i, leg in follow(trip, search(trip, 1).to_plans(trip)).legs {
+    if trip.legs[i].stop is some(stop) { sold.extend(stop.sells) }
+    expect sold.is_empty() or leg.end.usable_gas() >= trip.pack.reserve
+    for j, meal in trip.legs[i].meals {
+      if sold.any(kind => simulate_burn(sample_gear, full(kind), meal).ending is :ready) {
+        expect leg.outcomes[j] is :cooked(_)
+      }
+    }
+  }
+}
+
+// Returns every list of `length` numbers that are below `base`.
+fn sequences(base: Int, length: Int) -> List<List<Size>> {
+  List.filled_by(base.pow(length), n => List.filled_by(length, i => Size(n / base.pow(i) % base)))
+}
+
+// Tries every plan for a trip of one leg that leaves nothing behind.
+fn best_score(trip: Trip, max_purchases: Int) -> (Int, Int) {
+  leg = trip.legs[0]
+  var scores = List<(Int, Int)>()
+  for count in 0..=max_purchases {
+    for buy in sequences(leg.stop?.sells.size else 0, count).filter(picks => picks.is_sorted()) {
+      for slots in sequences(trip.pack.slots.size + count, leg.meals.size) {
+        forecast = follow(trip, [LegPlan { buy, suggestions: slots.map(slot => some(slot)) }])
+        scores.push(score(trip, forecast))
+      }
+    }
+  }
+
+  scores.min() else panic("there's a plan")
+}
+
+test "with a fixed pack, it cooks as many meals as trying every choice does" {
+  meals = random_trip(u64(each(0..12)), 1, 5).legs[0].meals
+  trip = trip_with([winter, summer], 100, [leg_with(none, meals)])
+  expect score(trip, forecast_for(trip)) == best_score(trip, 0)
+}
+
+test "with a shop, it carries as little as trying every purchase does" {
+  meals = random_trip(u64(each(0..8)), 1, 3).legs[0].meals
+  trip = trip_with([], 60, [leg_with([winter, summer, large], meals)])
+  expect score(trip, forecast_for(trip)) == best_score(trip, 3)
+}
