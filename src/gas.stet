@@ -57,3 +57,19 @@ pub fn Gas.without(self, vapor: Vapor, micrograms: F64) -> Gas {
     }),
   }
 }
+
+// Returns the blend that's left once vapor has been drawn off at a steady temperature, `step`
+// micrograms at a time, until it weighs `target`. Returns none outside the vapor pressure data.
+pub fn Gas.boiled_down(self, fuels: [Fuel], celsius: F64, target: Micrograms, step: F64) -> Gas? {
+  require target <= @total(), step > 0.0
+
+  var gas = self
+  while gas.total() > target {
+    gas = gas.without(try gas.vapor(fuels, celsius), min(step, F64(gas.total() - target)))
+  }
+
+  // The last draw was rounded up by a few micrograms, which go back to the main fuel.
+  main_fuel = gas.by_fuel.find_max_by(mass => mass) else panic("a blend has a fuel")
+  gas.by_fuel[main_fuel] += target - gas.total()
+  gas
+}

@@ -34,3 +34,17 @@ test "drawing vapor leaves a weaker blend" (propane_g: u8, butane_g: u8, warmth:
   expect after.by_fuel[0] * before.total() < before.by_fuel[0] * after.total()
   expect after.vapor_at(celsius).kpa < before.vapor_at(celsius).kpa
 }
+
+test "boiling down follows Rayleigh's law of distillation" {
+  left =
+    blend(30.0, 70.0).boiled_down(fuels, 0.0, 40_000_000, 50_000.0) else panic("inside the data")
+  expect left.total() == 40_000_000
+  butane_left = to_grams(left.by_fuel[1]) / 70.0
+  expect to_grams(left.by_fuel[0]).is_near(30.0 * butane_left.pow(474.5 / 103.2), 0.01)
+}
+
+test "a canister can be boiled down to nothing, or not at all" {
+  gas = blend(30.0, 70.0)
+  expect gas.boiled_down(fuels, 0.0, 0, 50_000.0) == blend(0.0, 0.0)
+  expect gas.boiled_down(fuels, 0.0, 100_000_000, 50_000.0) == gas
+}
