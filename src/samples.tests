@@ -80,3 +80,7 @@ pub fn leg_with(sells: List<Size>?, meals: List<Meal>) -> Leg {
   stop = sells.map(kinds => Stop { name: "town", sells: kinds })
   Leg { stop, first_day: 1, days: max(meals.size, 1), end_altitude_m: 0, meals }
 }
+
+const example_bytes: [u8] = embed "../examples/high-route.json"
+
+pub fn example() -> Text { example_bytes.utf8() else panic("the example is text") }
