@@ -2,7 +2,7 @@
 import ./canister { Canister, Kind }
 import ./fuel { Fuel, Kilopascals }
 import ./gas { Gas, Vapor, to_grams }
-import ./meal { Meal, air_kpa }
+import ./meal { Altitude, Meal, air_kpa }
 
 const steel_j_g_k = 0.47
 
@@ -82,6 +82,16 @@ pub fn simulate_burn(gear: Gear, canister: Canister, meal: Meal) -> Burn {
     draw = min(kind.step_micrograms(), gear.micrograms_to_heat(vapor, needed_j - state.pot_j))
     state = state.after_burning(state.gas.without(vapor, draw), kpa, gear, kind, meal.air_c)
   }
+}
+
+// Returns the lowest whole temperature, within the data, at which the canister gives a flame.
+pub fn Gear.lights_down_to_c(self, canister: Canister, altitude_m: Altitude) -> Int? {
+  for celsius in -100..=100 {
+    vapor = canister.gas.vapor(@fuels, F64(celsius)) else continue
+    if @stove.burns_at(vapor.kpa - air_kpa(altitude_m)) { return celsius }
+  }
+
+  none
 }
 
 fn Stove.burns_at(self, kpa: F64) -> Bool { kpa >= @min_kpa }

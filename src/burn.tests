@@ -34,6 +34,12 @@ test "a canister that was kept warm cooks where a cold one can't" {
   expect ending(full(summer), Meal { ..tea(300.0, -5.0), canister_c: 25.0 }) == :ready
 }
 
+test "butane lights a few degrees above its boiling point, and an empty canister never does" {
+  expect sample_gear.lights_down_to_c(full(summer), 0) == 4
+  expect sample_gear.lights_down_to_c(full(summer), 3000) == -4
+  expect sample_gear.lights_down_to_c(Canister { kind: summer, gas: blend(0.0, 0.0) }, 0) is none
+}
+
 test "the gas can run out" {
   grams = each(0.0, 0.000001, 2.0)
   expect ending(Canister { kind: summer, gas: blend(0.0, grams) }, tea(500.0, 30.0)) == :out_of_gas

@@ -1,0 +1,187 @@
+// Writes a forecast out for the hiker.
+import unicode { Align }
+import ./burn { Burn, Gear }
+import ./forecast { Forecast, LegForecast }
+import ./gas { Gas, to_grams }
+import ./meal { Meal }
+import ./pack { Attempt, Outcome, Pack }
+import ./trip { Leg, Trip }
+
+pub fn describe(trip: Trip, forecast: Forecast) -> Text {
+  meals = trip.legs.sum(leg => leg.meals.size)
+  cooked = meals - forecast.missed_meals()
+  bought = forecast.legs.sum(leg => leg.bought().size)
+  var text = "This plan cooks {cooked} of {meals.with_noun("meal", "meals")}, and buys {canisters(bought)}.\n"
+  for i, leg in trip.legs {
+    text += "\n" + describe_leg(trip.gear, leg, forecast.legs[i])
+  }
+
+  text
+}
+
+fn canisters(count: Int) -> Text { count.with_noun("canister", "canisters") }
+
+fn grams(micrograms: Int) -> Text { "{to_grams(micrograms).to_fixed(1)} g" }
+
+fn whole(number: F64) -> Int { number.round().to_int() else panic("a reading is finite") }
+
+fn degrees(celsius: F64) -> Text { "{whole(celsius)} °C" }
+
+fn minutes(seconds: F64) -> Text { "{whole(seconds) / 60}:{(whole(seconds) % 60).zero_pad(2)}" }
+
+fn label(gear: Gear, pack: Pack, slot: Size) -> Text {
+  "#{slot + 1} {gear.kinds[pack.slots[slot].canister.kind].name}"
+}
+
+fn describe_blend(gear: Gear, gas: Gas) -> Text {
+  var parts = List<Text>()
+  for i, mass in gas.by_fuel {
+    if mass > 0 {
+      parts.push("{whole(F64(mass) * 100.0 / F64(gas.total()))}% {gear.fuels[i].name}")
+    }
+  }
+
+  parts.join(", ")
+}
+
+fn indented_table(rows: [List<Text>], alignments: [Align], indent: Str) -> Text {
+  unicode.format_table(rows, alignments).lines().map(line => "{indent}{line}\n").join("")
+}
+
+fn describe_leg(gear: Gear, leg: Leg, forecast: LegForecast) -> Text {
+  days = if leg.days == 1 {
+    "Day {leg.first_day}"
+  } else {
+    "Days {leg.first_day}-{leg.first_day + leg.days - 1}"
+  }
+
+  sections = [
+    "{days}, from {leg.stop?.name else "the start"}\n" + describe_start(gear, forecast),
+    describe_meals(gear, leg, forecast),
+    describe_misses(gear, leg, forecast),
+    describe_end(gear, leg, forecast.end),
+  ]
+  sections.filter(section => not section.is_empty()).join("\n")
+}
+
+fn describe_start(gear: Gear, forecast: LegForecast) -> Text {
+  var rows = List<List<Text>>(), count = 0, weight_g = 0
+  for i, slot in forecast.start.slots {
+    action = match (forecast.arrival.slots.get(i)?.status, slot.status) {
+      (some(:left_behind), _) => continue
+      (none, _) => "buy"
+      (_, :left_behind) => "leave"
+      (_, :reserve) => "reserve"
+      (_, :usable) => "keep"
+    }
+
+    gas = slot.canister.gas
+    rows.push([
+      action,
+      label(gear, forecast.start, i),
+      grams(gas.total()),
+      describe_blend(gear, gas),
+    ])
+    if slot.status is not :left_behind {
+      count += 1
+      weight_g += gear.weight_g(slot.canister)
+    }
+  }
+
+  "  Carry {canisters(count)}, weighing {weight_g.with_commas()} g\n"
+    + indented_table(rows, [:left, :left, :right], "    ")
+}
+
+fn describe_meals(gear: Gear, leg: Leg, forecast: LegForecast) -> Text {
+  if leg.meals.is_empty() { return "" }
+  var rows: List<List<Text>> = [
+    ["Day", "Meal", "Air", "Canister", "Gas", "Time", "Chills to", "Least pressure"],
+  ]
+  for i, meal in leg.meals {
+    var row: List<Text> = ["{meal.day}", meal.name, degrees(meal.air_c)]
+    row.append(outcome_cells(gear, forecast.start, forecast.outcomes[i]))
+    rows.push(row)
+  }
+
+  indented_table(rows, [:right, :left, :right, :left, :right, :right, :right, :right], "  ")
+}
+
+fn outcome_cells(gear: Gear, pack: Pack, outcome: Outcome) -> List<Text> {
+  :cooked(attempt) = outcome else return ["NOT COOKED"]
+  readings = attempt.burn.readings
+  end = attempt.burn.last().state
+  coldest = readings.min_by(reading => reading.state.canister_c) else panic("the stove was lit")
+  weakest = readings.min_by(reading => reading.kpa) else panic("the stove was lit")
+  [
+    label(gear, pack, attempt.slot),
+    grams(readings[0].state.gas.total() - end.gas.total()),
+    minutes(end.seconds),
+    degrees(coldest.state.canister_c),
+    "{whole(weakest.kpa)} kPa",
+  ]
+}
+
+fn describe_misses(gear: Gear, leg: Leg, forecast: LegForecast) -> Text {
+  var text = ""
+  for i, meal in leg.meals {
+    :missed(attempts) = forecast.outcomes[i] else continue
+    text += "  Day {meal.day}, {meal.name}, isn't cooked\n"
+    if attempts.is_empty() { text += "    There's no canister to use\n" }
+    for attempt in attempts {
+      text += "    {label(gear, forecast.start, attempt.slot)} {verdict(attempt, meal)}\n"
+    }
+  }
+
+  text
+}
+
+fn verdict(attempt: Attempt, meal: Meal) -> Text {
+  burn = attempt.burn
+  match burn.ending {
+    :ready if attempt.needs_reserve => "would have to burn some of the reserve"
+    :ready => "has the water ready after {minutes(burn.last().state.seconds)}"
+    :low_pressure if burn.readings.size == 1 =>
+      "has {grams(burn.last().state.gas.total())} of gas, but too little pressure to light"
+    :low_pressure =>
+      "loses pressure at {degrees(burn.last().state.canister_c)} {progress(burn, meal)}"
+    :out_of_gas if burn.readings.is_empty() => "is empty"
+    :out_of_gas => "runs out {progress(burn, meal)}"
+    :outside_data => "leaves the vapor pressure data at {degrees(burn.last().state.canister_c)} {progress(burn, meal)}"
+  }
+}
+
+// The share is rounded down, so that a burn that fell short never shows 100%.
+fn progress(burn: Burn, meal: Meal) -> Text {
+  end = burn.last().state
+  percent = whole((end.pot_j * 100.0 / meal.heat_needed_j()).floor())
+  "after {minutes(end.seconds)}, with {percent}% of the heat delivered"
+}
+
+fn describe_end(gear: Gear, leg: Leg, pack: Pack) -> Text {
+  var rows = List<List<Text>>(), text = ""
+  for i, slot in pack.slots {
+    if slot.status is :left_behind { continue }
+    gas = slot.canister.gas
+    lights = gear.lights_down_to_c(slot.canister, leg.end_altitude_m)
+      .map(celsius => "lights down to {celsius} °C")
+    rows.push([
+      label(gear, pack, i),
+      grams(gas.total()),
+      describe_blend(gear, gas),
+      lights else "won't light",
+    ])
+  }
+
+  if not rows.is_empty() {
+    text += "  Left at the end, at {leg.end_altitude_m.with_commas()} m\n"
+    text += indented_table(rows, [:left, :right], "    ")
+  }
+
+  if pack.usable_gas() < pack.reserve {
+    text += "  The pack is {grams(pack.reserve - pack.usable_gas())} short of the reserve\n"
+  } else if pack.reserve > 0 {
+    text += "    Of that, {grams(pack.reserve)} is the reserve\n"
+  }
+
+  text
+}
