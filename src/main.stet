@@ -1,4 +1,4 @@
-// coldstove TRIP
+// coldstove TRIP [--steps DAY]
 //
 // Exits with 0 if every meal is cooked, 1 if any isn't, 2 for bad input and 3 if output was lost.
 import cli
@@ -12,9 +12,10 @@ import ./trip_file
 // Predicts which meals a hike's gas can really cook, and which canisters to carry and use.
 data Options {
   trip: cli.File,  // a JSON file with the fuels, canisters, stove and days
+  steps: Int?,     // show how each burn of this day goes, in place of the plan
 }
 
-Options is cli.Cli { trip as "TRIP" }
+Options is cli.Cli { trip as "TRIP", steps as "--steps DAY" }
 
 fn report_error(exit_code: u8, message: Str) -> u8 {
   io.report(exit_code, "coldstove: {system.unquoted_line(message)}")
@@ -24,9 +25,17 @@ fn main() -> u8 {
   options = cli.read<Options>("coldstove") catch e { return cli.report(e) }
   text = io.read_text(options.trip.path()) catch e { return report_error(2, "{e}") }
   trip = trip_file.parse(text) catch e { return report_error(2, e.message) }
+  days = trip.legs.sum(leg => leg.days)
+  if options.steps is some(day) and not (1 <= day <= days) {
+    return report_error(2, "--steps needs a day from 1 to {days}")
+  }
 
   forecast = follow(trip, planner.plan(trip))
-  output = report.describe(trip, forecast)
+  output = match options.steps {
+    some(day) => report.describe_steps(trip, forecast, day)
+    none => report.describe(trip, forecast)
+  }
+
   io.write_stdout(output) catch e { return report_error(3, "the output is incomplete: {e}") }
   if forecast.missed_meals() == 0 { 0 } else { 1 }
 }

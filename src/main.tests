@@ -3,6 +3,7 @@ import server/scenarios { CommandResult, run_command, write_file }
 import ./samples { example }
 
 const example_report: [u8] = embed "../test/high-route.out"
+const example_steps: [u8] = embed "../test/high-route-day-6.out"
 
 fn with_tool(scene: fn()) { scenarios.run(main, autostart: false, scene) }
 
@@ -55,5 +56,19 @@ test "bad input exits with 2" with scenarios {
 
     expect run_on("").exit_code == 2
     expect run_command("").exit_code == 2
+  })
+}
+
+test "--steps shows the burns of one day" with scenarios {
+  with_tool(() => {
+    expect run_on(example(), "--steps 6")
+      == CommandResult { exit_code: 1, stdout: example_steps.utf8_lossy() }
+    expect run_on(example(), "--steps 3").stdout.contains("too little pressure to light\n  Time")
+    expect run_on(example().replace(`"used"`, `"reserve": true, "used"`), "--steps 1").stdout
+      == "The stove isn't lit on day 1.\n"
+    for day in [0, 9] {
+      expect run_on(example(), "--steps {day}")
+        == CommandResult { exit_code: 2, stderr: "coldstove: --steps needs a day from 1 to 8\n" }
+    }
   })
 }

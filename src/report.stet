@@ -1,11 +1,13 @@
 // Writes a forecast out for the hiker.
 import unicode { Align }
-import ./burn { Burn, Gear }
+import ./burn { Burn, Gear, State }
 import ./forecast { Forecast, LegForecast }
 import ./gas { Gas, to_grams }
 import ./meal { Meal }
 import ./pack { Attempt, Outcome, Pack }
 import ./trip { Leg, Trip }
+
+const readings_shown = 10
 
 pub fn describe(trip: Trip, forecast: Forecast) -> Text {
   meals = trip.legs.sum(leg => leg.meals.size)
@@ -150,11 +152,16 @@ fn verdict(attempt: Attempt, meal: Meal) -> Text {
   }
 }
 
-// The share is rounded down, so that a burn that fell short never shows 100%.
+// This is rounded down, so that 100% means all of it.
+fn heat_percent(state: State, meal: Meal) -> Int {
+  needed_j = meal.heat_needed_j()
+  if state.pot_j >= needed_j { 100 } else { whole((state.pot_j * 100.0 / needed_j).floor()) }
+}
+
 fn progress(burn: Burn, meal: Meal) -> Text {
   end = burn.last().state
-  percent = whole((end.pot_j * 100.0 / meal.heat_needed_j()).floor())
-  "after {minutes(end.seconds)}, with {percent}% of the heat delivered"
+  if heat_percent(end, meal) == 100 { return "just before the water is ready" }
+  "after {minutes(end.seconds)}, with {heat_percent(end, meal)}% of the heat delivered"
 }
 
 fn describe_end(gear: Gear, leg: Leg, pack: Pack) -> Text {
@@ -184,4 +191,48 @@ fn describe_end(gear: Gear, leg: Leg, pack: Pack) -> Text {
   }
 
   text
+}
+
+// Shows each burn of one day as it goes. For a meal that's missed, it shows each canister's
+// attempt.
+pub fn describe_steps(trip: Trip, forecast: Forecast, day: Int) -> Text {
+  var sections = List<Text>()
+  for i, leg in forecast.legs {
+    for j, meal in trip.legs[i].meals {
+      if meal.day != day { continue }
+      attempts: List<Attempt> = match leg.outcomes[j] {
+        :cooked(attempt) => [attempt]
+        :missed(failures) => failures
+      }
+
+      for attempt in attempts {
+        sections.push(
+          "Day {day}, {meal.name}: {label(trip.gear, leg.start, attempt.slot)} {verdict(attempt, meal)}\n"
+            + describe_readings(trip.gear, attempt.burn, meal)
+        )
+      }
+    }
+  }
+
+  if sections.is_empty() { "The stove isn't lit on day {day}.\n" } else { sections.join("\n") }
+}
+
+fn describe_readings(gear: Gear, burn: Burn, meal: Meal) -> Text {
+  if burn.readings.is_empty() { return "" }
+  var rows: List<List<Text>> = [["Time", "Heat", "Pressure", "Canister", "Gas left", "Blend"]]
+  stride = burn.readings.size.ceil_div(readings_shown)
+  for i, reading in burn.readings {
+    if i % stride != 0 and i != burn.readings.size - 1 { continue }
+    state = reading.state
+    rows.push([
+      minutes(state.seconds),
+      "{heat_percent(state, meal)}%",
+      "{whole(reading.kpa)} kPa",
+      degrees(state.canister_c),
+      grams(state.gas.total()),
+      describe_blend(gear, state.gas),
+    ])
+  }
+
+  indented_table(rows, [:right, :right, :right, :right, :right], "  ")
 }
