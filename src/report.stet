@@ -13,7 +13,7 @@ pub fn describe(trip: Trip, forecast: Forecast) -> Text {
   meals = trip.legs.sum(leg => leg.meals.size)
   cooked = meals - forecast.missed_meals()
   bought = forecast.legs.sum(leg => leg.bought().size)
-  var text = "This plan cooks {cooked} of {meals.with_noun("meal", "meals")}, and buys {canisters(bought)}.\n"
+  var text = "This plan cooks {cooked.with_commas()} of {meals.with_noun("meal", "meals")}, and buys {canisters(bought)}.\n"
   for i, leg in trip.legs {
     text += "\n" + describe_leg(trip.gear, leg, forecast.legs[i])
   }
