@@ -101,14 +101,15 @@ fn Stove.grams_per_second(self, kpa: F64) -> F64 {
   @full_burn_g_min / 60.0 * min(kpa / @full_burn_kpa, 1.0).sqrt()
 }
 
-// Returns how much of this vapor has to be burned to put `pot_j` in the pot.
+// Returns how much of this vapor has to be burned to put `pot_j` in the pot. It's at least one
+// microgram, or a tiny amount of heat could round to none, and the burn would never end.
 fn Gear.micrograms_to_heat(self, vapor: Vapor, pot_j: F64) -> F64 {
   var flame_j_g = 0.0
   for i, fuel in @fuels {
     flame_j_g += vapor.shares[i] * fuel.heating_value_kj_g * 1000.0
   }
 
-  pot_j / (flame_j_g * @stove.efficiency_percent / 100.0) / to_grams(1)
+  max(pot_j / (flame_j_g * @stove.efficiency_percent / 100.0) / to_grams(1), 1.0)
 }
 
 // Returns the state once the gas has burned down to `left`, at a pressure of `kpa`.

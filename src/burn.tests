@@ -40,6 +40,10 @@ test "butane lights a few degrees above its boiling point, and an empty canister
   expect sample_gear.lights_down_to_c(Canister { kind: summer, gas: blend(0.0, 0.0) }, 0) is none
 }
 
+test "a meal whose gas would round to nothing still ends" {
+  expect ending(full(summer), tea(5e-324, 20.0)) == :ready
+}
+
 test "the gas can run out" {
   grams = each(0.0, 0.000001, 2.0)
   expect ending(Canister { kind: summer, gas: blend(0.0, grams) }, tea(500.0, 30.0)) == :out_of_gas

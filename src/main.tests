@@ -72,3 +72,39 @@ test "--steps shows the burns of one day" with scenarios {
     }
   })
 }
+
+// These are the ends of the file's ranges, and values just beside zero.
+const extremes: List<Text> = [
+  "-500", "-100", "-50", "0", "5e-324", "0.001", "0.01", "0.1", "1", "5", "10", "40", "100", "200",
+  "1000", "5000", "9000", "10000", "20000", "100000",
+]
+
+// Replaces one of the numbers that are a field's value.
+fn with_number(trip: Str, position: Int, number: Str) -> Text {
+  var parts: List<Text> = trip.split_text(": ").map(part => copy part)
+  var numeric = List<Size>()
+  for i, part in parts {
+    if part[0] is '0'..='9' | '-' { numeric.push(i) }
+  }
+
+  edit part = parts[numeric[position % numeric.size]]
+  part = number + part[part.find_in(ascii_set(",}\n")) else part.size..]
+  parts.join(": ")
+}
+
+test "a trip with extreme numbers is refused or forecast, and never crashes" (
+  changes: [(u8, u8); 4],
+) {
+  set_time_limit(120s)
+  var text = example()
+  for (position, choice) in changes {
+    changed = with_number(text, position, extremes[choice % extremes.size])
+    _ = trip_file.parse(changed) catch _ { continue }
+    text = changed
+  }
+
+  trip = trip_file.parse(text)
+  forecast = follow(trip, planner.plan(trip))
+  output = report.describe(trip, forecast) + report.describe_steps(trip, forecast, 5)
+  expect not output.contains("NaN") and not output.contains("inf")
+}
