@@ -48,12 +48,16 @@ spec fn has_flame(reading: Reading, gear: Gear, meal: Meal) -> Bool {
     and vapor.kpa - air_kpa(meal.altitude_m) >= gear.stove.min_kpa
 }
 
-// Says that the burn starts from this canister's gas, and has a flame until the water is ready.
-pub spec fn Burn.cooks(self, gear: Gear, canister: Canister, meal: Meal) -> Bool {
+// Says that the burn has a flame at every step, until the water is ready.
+pub spec fn Burn.lasts(self, gear: Gear, meal: Meal) -> Bool {
   @readings.size > 0
-    and @readings[0].state.gas == canister.gas
     and @last().state.pot_j >= meal.heat_needed_j()
     and every reading in @readings { has_flame(reading, gear, meal) }
+}
+
+// Says that the burn lasts, and starts from this canister's gas.
+pub spec fn Burn.cooks(self, gear: Gear, canister: Canister, meal: Meal) -> Bool {
+  @lasts(gear, meal) and @readings[0].state.gas == canister.gas
 }
 
 pub fn simulate_burn(gear: Gear, canister: Canister, meal: Meal) -> Burn {

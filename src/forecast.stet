@@ -37,11 +37,19 @@ spec fn has_same_gas(before: Pack, after: Pack) -> Bool {
     and every i in 0..before.slots.size { after.slots[i].canister == before.slots[i].canister }
 }
 
+// Says that the pressure lasts for each of these meals that counts as cooked.
+spec fn pressure_lasts(gear: Gear, leg: Leg, outcomes: [Outcome]) -> Bool {
+  outcomes.size <= leg.meals.size and every i, outcome in outcomes {
+    if outcome is :cooked(chosen) { chosen.burn.lasts(gear, leg.meals[i]) }
+  }
+}
+
 spec fn LegForecast.follows_rules(self, gear: Gear, leg: Leg) -> Bool {
   is_bought_at_stop(gear, leg, @arrival, @start)
     and has_same_gas(@arrival, @start)
     and @end.slots.size == @start.slots.size
     and @outcomes.size == leg.meals.size
+    and pressure_lasts(gear, leg, @outcomes)
     and @start.keeps_reserve_of(@arrival)
     and @end.keeps_reserve_of(@start)
 }
@@ -76,6 +84,7 @@ fn follow_leg(gear: Gear, leg: Leg, plan: LegPlan, arrival: Pack) -> LegForecast
   var pack = start, outcomes = List<Outcome>()
   for i, meal in leg.meals {
     invariant pack.keeps_reserve_of(start) and pack.slots.size == start.slots.size
+    invariant outcomes.size == i and pressure_lasts(gear, leg, outcomes)
 
     outcomes.push(pack.cook(gear, meal, plan.suggestions[i]))
   }
