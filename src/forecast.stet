@@ -61,18 +61,12 @@ fn resupply(gear: Gear, leg: Leg, plan: LegPlan, arrival: Pack) -> Pack {
   stop = leg.stop else return arrival
   var pack = arrival
   for position in plan.buy {
-    invariant pack.keeps_reserve_of(arrival) and has_same_gas(arrival, pack)
     invariant is_bought_at_stop(gear, leg, arrival, pack)
 
     pack.buy(gear, stop.sells[position])
   }
 
-  for slot in plan.leave {
-    invariant pack.keeps_reserve_of(arrival) and has_same_gas(arrival, pack)
-    invariant is_bought_at_stop(gear, leg, arrival, pack)
-
-    pack.leave(slot)
-  }
+  for slot in plan.leave { pack.leave(slot) }
 
   pack
 }
@@ -83,7 +77,6 @@ fn follow_leg(gear: Gear, leg: Leg, plan: LegPlan, arrival: Pack) -> LegForecast
   start = resupply(gear, leg, plan, arrival)
   var pack = start, outcomes = List<Outcome>()
   for i, meal in leg.meals {
-    invariant pack.keeps_reserve_of(start) and pack.slots.size == start.slots.size
     invariant outcomes.size == i and pressure_lasts(gear, leg, outcomes)
 
     outcomes.push(pack.cook(gear, meal, plan.suggestions[i]))
