@@ -37,10 +37,11 @@ spec fn has_same_gas(before: Pack, after: Pack) -> Bool {
     and every i in 0..before.slots.size { after.slots[i].canister == before.slots[i].canister }
 }
 
-// Says that the pressure lasts for each of these meals that counts as cooked.
-spec fn pressure_lasts(gear: Gear, leg: Leg, outcomes: [Outcome]) -> Bool {
+// Says that each of these outcomes is true of the pack as the meals before it left it.
+spec fn are_outcomes_of(gear: Gear, leg: Leg, start: Pack, outcomes: [Outcome]) -> Bool {
   outcomes.size <= leg.meals.size and every i, outcome in outcomes {
-    if outcome is :cooked(chosen) { chosen.burn.lasts(gear, leg.meals[i]) }
+    pack = start.after_meals(outcomes[..i])
+    if outcome is :cooked(chosen) { pack.cooks_with(chosen, gear, leg.meals[i]) }
   }
 }
 
@@ -49,7 +50,8 @@ spec fn LegForecast.follows_rules(self, gear: Gear, leg: Leg) -> Bool {
     and has_same_gas(@arrival, @start)
     and @end.slots.size == @start.slots.size
     and @outcomes.size == leg.meals.size
-    and pressure_lasts(gear, leg, @outcomes)
+    and are_outcomes_of(gear, leg, @start, @outcomes)
+    and @end == @start.after_meals(@outcomes)
     and @start.keeps_reserve_of(@arrival)
     and @end.keeps_reserve_of(@start)
 }
@@ -77,7 +79,8 @@ fn follow_leg(gear: Gear, leg: Leg, plan: LegPlan, arrival: Pack) -> LegForecast
   start = resupply(gear, leg, plan, arrival)
   var pack = start, outcomes = List<Outcome>()
   for i, meal in leg.meals {
-    invariant outcomes.size == i and pressure_lasts(gear, leg, outcomes)
+    invariant outcomes.size == i and are_outcomes_of(gear, leg, start, outcomes)
+    invariant pack == start.after_meals(outcomes)
 
     outcomes.push(pack.cook(gear, meal, plan.suggestions[i]))
   }

@@ -46,6 +46,31 @@ spec fn Pack.can_spare(self, slot: Int, burn: Burn) -> Bool {
   used <= @exact_usable_gas() - @reserve
 }
 
+// Says that the burn cooks the meal from a usable canister's own blend, adds no fuel to it, and
+// spares the reserve.
+pub spec fn Pack.cooks_with(self, chosen: Attempt, gear: Gear, meal: Meal) -> Bool {
+  @slots.get(chosen.slot) is some(slot)
+    and slot.status is :usable
+    and chosen.burn.cooks(gear, slot.canister, meal)
+    and chosen.burn.last().state.gas.is_part_of(slot.canister.gas)
+    and @can_spare(chosen.slot, chosen.burn)
+}
+
+// Returns the pack after a meal. A burn leaves its last blend in its own canister, and nothing else
+// changes.
+pub spec fn Pack.after_meal(self, outcome: Outcome) -> Pack {
+  :cooked(chosen) = outcome else return self
+  slot = @slots.get(chosen.slot) else return self
+  last = chosen.burn.readings.last() else return self
+  canister = Canister { ..slot.canister, gas: last.state.gas }
+  Pack { ..self, slots: @slots.with_item_at(chosen.slot, Slot { ..slot, canister }) }
+}
+
+pub spec fn Pack.after_meals(self, outcomes: [Outcome]) -> Pack {
+  last = outcomes.last() else return self
+  @after_meals(outcomes[..outcomes.size - 1]).after_meal(last)
+}
+
 fn Attempt.is_cooked(self) -> Bool { @burn.ending is :ready and not @needs_reserve }
 
 fn Pack.attempt(self, gear: Gear, meal: Meal, slot: Size) -> Attempt {
@@ -58,14 +83,7 @@ fn Pack.attempt(self, gear: Gear, meal: Meal, slot: Size) -> Attempt {
 
 // Picks the suggested canister if it can cook the meal, and otherwise the first that can.
 fn Pack.choose(self, gear: Gear, meal: Meal, suggested: Size?) -> Outcome {
-  claim if result is :cooked(chosen) {
-    chosen.slot < @slots.size
-      and @slots[chosen.slot].status is :usable
-      and chosen.burn.cooks(gear, @slots[chosen.slot].canister, meal)
-      and chosen.burn.last().state.gas.is_part_of(@slots[chosen.slot].canister.gas)
-      and @can_spare(chosen.slot, chosen.burn)
-  }
-
+  claim if result is :cooked(chosen) { @cooks_with(chosen, gear, meal) }
   claim if result is :missed(_) {
     every i in 0..@slots.size {
       if @slots[i].status is :usable {
@@ -94,15 +112,8 @@ fn Pack.choose(self, gear: Gear, meal: Meal, suggested: Size?) -> Outcome {
 pub fn Pack.cook(edit self, gear: Gear, meal: Meal, suggested: Size?) -> Outcome {
   claim @keeps_reserve_of(old self)
   claim @slots.size == (old @slots).size
-  claim if result is :missed(_) { @slots == old @slots }
-
-  // The burn starts from this canister's own blend, and leaves its last one there.
-  claim if result is :cooked(chosen) {
-    chosen.burn.cooks(gear, (old @slots)[chosen.slot].canister, meal)
-      and @slots[chosen.slot].canister.gas == chosen.burn.last().state.gas
-      and @slots[chosen.slot].canister.gas.is_part_of((old @slots)[chosen.slot].canister.gas)
-      and every i in 0..@slots.size { i == chosen.slot or @slots[i] == (old @slots)[i] }
-  }
+  claim self == (old self).after_meal(result)
+  claim if result is :cooked(chosen) { (old self).cooks_with(chosen, gear, meal) }
 
   outcome = @choose(gear, meal, suggested)
   if outcome is :cooked(chosen) {
