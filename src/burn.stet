@@ -41,27 +41,73 @@ pub data Burn { readings: List<Reading>, ending: Ending }
 
 pub fn Burn.last(self) -> read Reading { @readings[@readings.size - 1] }
 
-// Says that this is the pressure of the reading's own blend and temperature, and is enough to burn.
-spec fn has_flame(reading: Reading, gear: Gear, meal: Meal) -> Bool {
-  reading.state.gas.vapor(gear.fuels, reading.state.canister_c) is some(vapor)
-    and reading.state.gas.total() > 0
-    and vapor.kpa - air_kpa(meal.altitude_m) >= gear.stove.min_kpa
+// Says that there's gas, and that `kpa` is the pressure of this reading's own blend and
+// temperature.
+spec fn Reading.is_measured(self, gear: Gear, meal: Meal) -> Bool {
+  @state.gas.total() > 0
+    and @state.gas.vapor(gear.fuels, @state.canister_c) is some(vapor)
+    and identical(@kpa, vapor.kpa - air_kpa(meal.altitude_m))
 }
 
-// Says that the burn has a flame at every step, until the water is ready.
-pub spec fn Burn.lasts(self, gear: Gear, meal: Meal) -> Bool {
-  @readings.size > 0
-    and @last().state.pot_j >= meal.heat_needed_j()
-    and every reading in @readings { has_flame(reading, gear, meal) }
+spec fn Reading.has_flame(self, gear: Gear) -> Bool { @kpa >= gear.stove.min_kpa }
+
+spec fn Reading.is_ready(self, meal: Meal) -> Bool { @state.pot_j >= meal.heat_needed_j() }
+
+// Returns the heat from burning the gas that `before` has and `after` doesn't.
+spec fn heat_of_burning_j(fuels: [Fuel], before: Gas, after: Gas) -> F64 {
+  fuel = fuels.last() else return 0.0
+  at = fuels.size - 1
+  micrograms = (before.by_fuel.get(at) else 0) - (after.by_fuel.get(at) else 0)
+  heat_of_burning_j(fuels[..at], before, after)
+    + F64(micrograms) / 1e6 * fuel.heating_value_kj_g * 1000.0
 }
 
-// Says that the burn lasts, and starts from this canister's gas.
-pub spec fn Burn.cooks(self, gear: Gear, canister: Canister, meal: Meal) -> Bool {
-  @lasts(gear, meal) and @readings[0].state.gas == canister.gas
+// Says that `next` is one step on. The step draws at most a 2,000th of a full canister, as vapor of
+// this reading's blend, and the pot gains just the stove's share of the heat of what was burned.
+spec fn Reading.leads_to(self, next: State, gear: Gear, canister: Canister, meal: Meal) -> Bool {
+  opaque
+  vapor = @state.gas.vapor(gear.fuels, @state.canister_c) else return false
+  kind = gear.kinds.get(canister.kind) else return false
+  to_finish = gear.micrograms_to_heat(vapor, meal.heat_needed_j() - @state.pot_j)
+  flame_j = heat_of_burning_j(gear.fuels, @state.gas, next.gas)
+  next.gas == @state.gas.without(vapor, min(F64(kind.full.total()) / 2000.0, to_finish))
+    and identical(next.pot_j, @state.pot_j + flame_j * gear.stove.efficiency_percent / 100.0)
+    and identical(next, @state.after_burning(next.gas, @kpa, gear, kind, meal.air_c))
+}
+
+// Says that this comes straight after `previous`, or is the moment of lighting if there's none.
+spec fn State.comes_after(
+  self,
+  previous: Reading?,
+  gear: Gear,
+  canister: Canister,
+  meal: Meal,
+) -> Bool {
+  lit = State { seconds: 0.0, pot_j: 0.0, canister_c: meal.canister_c, gas: canister.gas }
+  reading = previous else return identical(self, lit)
+  reading.has_flame(gear)
+    and not reading.is_ready(meal)
+    and reading.leads_to(self, gear, canister, meal)
+}
+
+// Says that these readings start from the canister's own gas and an unheated pot, and skip no step.
+spec fn are_steps(readings: [Reading], gear: Gear, canister: Canister, meal: Meal) -> Bool {
+  every i, reading in readings {
+    reading.is_measured(gear, meal)
+      and reading.state.comes_after(readings.get(i - 1), gear, canister, meal)
+  }
+}
+
+// Says that the canister has gas and a flame at every step, until the water is ready.
+pub spec fn Burn.lasts(self, gear: Gear, canister: Canister, meal: Meal) -> Bool {
+  are_steps(@readings, gear, canister, meal)
+    and @readings.last() is some(last)
+    and last.is_ready(meal)
+    and every reading in @readings { reading.has_flame(gear) }
 }
 
 pub fn simulate_burn(gear: Gear, canister: Canister, meal: Meal) -> Burn {
-  claim (result.ending is :ready) == result.cooks(gear, canister, meal)
+  claim (result.ending is :ready) == result.lasts(gear, canister, meal)
   claim every reading in result.readings { reading.state.gas.is_part_of(canister.gas) }
 
   outside_kpa = air_kpa(meal.altitude_m)
@@ -70,9 +116,10 @@ pub fn simulate_burn(gear: Gear, canister: Canister, meal: Meal) -> Burn {
   var readings = List<Reading>()
   loop {
     invariant state.gas.is_part_of(canister.gas)
-    invariant (if readings.size > 0 { readings[0].state.gas } else { state.gas }) == canister.gas
+    invariant state.comes_after(readings.last(), gear, canister, meal)
+    invariant are_steps(readings, gear, canister, meal)
     invariant every reading in readings { reading.state.gas.is_part_of(canister.gas) }
-    invariant every reading in readings { has_flame(reading, gear, meal) }
+    invariant every reading in readings { reading.has_flame(gear) }
 
     if state.gas.total() == 0 { return Burn { readings, ending: :out_of_gas } }
     vapor = state.gas.vapor(gear.fuels, state.canister_c)
@@ -125,8 +172,14 @@ fn State.after_burning(
   kind: Kind,
   air_c: F64,
 ) -> State {
+  spec burned_j = heat_of_burning_j(gear.fuels, @gas, old left)
+  claim result.gas == old left
+  claim identical(result.pot_j, @pot_j + burned_j * gear.stove.efficiency_percent / 100.0)
+
   var grams = 0.0, flame_j = 0.0, evaporation_j = 0.0, capacity_j_k = kind.empty_g * steel_j_g_k
   for i, fuel in gear.fuels {
+    invariant identical(flame_j, heat_of_burning_j(gear.fuels[..i], @gas, left))
+
     burned = to_grams(@gas.by_fuel[i] - left.by_fuel[i])
     grams += burned
     flame_j += burned * fuel.heating_value_kj_g * 1000.0

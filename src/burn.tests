@@ -78,6 +78,28 @@ test "a burning canister stays colder than the air, and loses propane first" (
   }
 }
 
+// The proof takes the vapor's shares on trust, and says nothing of how rounding adds up.
+test "no step burns over a 2,000th of a canister, and the pot gets 60% of all the heat" (
+  propane_g: Amount,
+  butane_g: Amount,
+  air_c: Air,
+  cups: Cups,
+) {
+  canister = Canister { kind: winter, gas: blend(F64(propane_g), F64(butane_g)) }
+  meal = tea(F64(cups) * 250.0, F64(air_c))
+  readings = simulate_burn(sample_gear, canister, meal).readings
+  for i in 1..readings.size {
+    state = readings[i].state
+
+    // Each of the two fuels is rounded up to a whole microgram.
+    expect 0 < readings[i - 1].state.gas.total() - state.gas.total() <= 50_002
+    flame_j = (F64(propane_g) - to_grams(state.gas.by_fuel[0])) * 46_300.0
+      + (F64(butane_g) - to_grams(state.gas.by_fuel[1])) * 45_700.0
+    expect state.pot_j.is_near(0.6 * flame_j, 0.001)
+    expect state.pot_j < meal.heat_needed_j() + 0.1
+  }
+}
+
 data ModelBurn { propane_g: F64, butane_g: F64, celsius: F64, pot_j: F64, kpa: F64 }
 
 // The same physics, worked out in moles and in small steps of time. It only shares the lookup of a

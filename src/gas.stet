@@ -49,6 +49,10 @@ pub fn Gas.vapor(self, fuels: [Fuel], celsius: F64) -> Vapor? {
 // that even the smallest draw makes progress, and a fuel that runs out gives what it has.
 pub fn Gas.without(self, vapor: Vapor, micrograms: F64) -> Gas {
   claim result.is_part_of(self)
+  claim every i, mass in @by_fuel {
+    (vapor.shares[i] * micrograms).ceil().to_int() is some(part)
+      and result.by_fuel[i] == max(mass - part, 0)
+  }
 
   Gas {
     by_fuel: List.filled_by(@by_fuel.size, i => {

@@ -51,7 +51,7 @@ spec fn Pack.can_spare(self, slot: Int, burn: Burn) -> Bool {
 pub spec fn Pack.cooks_with(self, chosen: Attempt, gear: Gear, meal: Meal) -> Bool {
   @slots.get(chosen.slot) is some(slot)
     and slot.status is :usable
-    and chosen.burn.cooks(gear, slot.canister, meal)
+    and chosen.burn.lasts(gear, slot.canister, meal)
     and chosen.burn.last().state.gas.is_part_of(slot.canister.gas)
     and @can_spare(chosen.slot, chosen.burn)
 }
