@@ -106,8 +106,52 @@ pub spec fn Burn.lasts(self, gear: Gear, canister: Canister, meal: Meal) -> Bool
     and every reading in @readings { reading.has_flame(gear) }
 }
 
+// Says that the burn can get no further than it does, and that its ending gives the true reason.
+pub spec fn Burn.dies(self, gear: Gear, canister: Canister, meal: Meal) -> Bool {
+  last = @readings.last()
+  are_steps(@readings, gear, canister, meal) and match @ending {
+    :ready => false
+    :low_pressure => last is some(reading) and not reading.has_flame(gear)
+    :out_of_gas => any next: State {
+      next.comes_after(last, gear, canister, meal) and next.gas.total() == 0
+    }
+    :outside_data => any next: State {
+      next.comes_after(last, gear, canister, meal)
+        and next.gas.vapor(gear.fuels, next.canister_c) is none
+    }
+  }
+}
+
+proof fn steps_agree(
+  a: [Reading],
+  b: [Reading],
+  at: Int,
+  gear: Gear,
+  canister: Canister,
+  meal: Meal,
+) {
+  require are_steps(a, gear, canister, meal), are_steps(b, gear, canister, meal)
+  require 0 <= at < min(a.size, b.size)
+  claim identical(a[at], b[at])
+
+  if at > 0 { steps_agree(a, b, at - 1, gear, canister, meal) }
+}
+
+// If one burn of a canister lasts, no other dies, or ends with different gas.
+pub proof fn has_one_course(burn: Burn, other: Burn, gear: Gear, canister: Canister, meal: Meal) {
+  require burn.lasts(gear, canister, meal)
+  claim not other.dies(gear, canister, meal)
+  claim if other.lasts(gear, canister, meal) { other.last().state.gas == burn.last().state.gas }
+
+  spec common = min(burn.readings.size, other.readings.size)
+  if common > 0 and are_steps(other.readings, gear, canister, meal) {
+    steps_agree(burn.readings, other.readings, common - 1, gear, canister, meal)
+  }
+}
+
 pub fn simulate_burn(gear: Gear, canister: Canister, meal: Meal) -> Burn {
   claim (result.ending is :ready) == result.lasts(gear, canister, meal)
+  claim result.ending is :ready or result.dies(gear, canister, meal)
   claim every reading in result.readings { reading.state.gas.is_part_of(canister.gas) }
 
   outside_kpa = air_kpa(meal.altitude_m)

@@ -40,8 +40,7 @@ spec fn has_same_gas(before: Pack, after: Pack) -> Bool {
 // Says that each of these outcomes is true of the pack as the meals before it left it.
 spec fn are_outcomes_of(gear: Gear, leg: Leg, start: Pack, outcomes: [Outcome]) -> Bool {
   outcomes.size <= leg.meals.size and every i, outcome in outcomes {
-    pack = start.after_meals(outcomes[..i])
-    if outcome is :cooked(chosen) { pack.cooks_with(chosen, gear, leg.meals[i]) }
+    start.after_meals(outcomes[..i]).gives(outcome, gear, leg.meals[i])
   }
 }
 

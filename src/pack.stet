@@ -1,5 +1,5 @@
 // The canisters that she carries. All changes to them go through here, whatever a plan asks for.
-import ./burn { Burn, Gear, simulate_burn }
+import ./burn { Burn, Gear, has_one_course, simulate_burn }
 import ./canister { Canister }
 import ./gas { Micrograms }
 import ./meal { Meal }
@@ -48,12 +48,55 @@ spec fn Pack.can_spare(self, slot: Int, burn: Burn) -> Bool {
 
 // Says that the burn cooks the meal from a usable canister's own blend, adds no fuel to it, and
 // spares the reserve.
-pub spec fn Pack.cooks_with(self, chosen: Attempt, gear: Gear, meal: Meal) -> Bool {
+spec fn Pack.cooks_with(self, chosen: Attempt, gear: Gear, meal: Meal) -> Bool {
   @slots.get(chosen.slot) is some(slot)
     and slot.status is :usable
     and chosen.burn.lasts(gear, slot.canister, meal)
     and chosen.burn.last().state.gas.is_part_of(slot.canister.gas)
     and @can_spare(chosen.slot, chosen.burn)
+    and chosen.burn.ending is :ready
+    and not chosen.needs_reserve
+}
+
+// Says that the attempt is a usable canister's burn, and that it dies or needs the reserve.
+spec fn Pack.fails_with(self, attempt: Attempt, gear: Gear, meal: Meal) -> Bool {
+  slot = @slots.get(attempt.slot) else return false
+  if slot.status is not :usable { return false }
+  if attempt.burn.ending is not :ready { return attempt.burn.dies(gear, slot.canister, meal) }
+  attempt.needs_reserve
+    and attempt.burn.lasts(gear, slot.canister, meal)
+    and not @can_spare(attempt.slot, attempt.burn)
+}
+
+// Says that the outcome is true of this pack. A meal is only missed if every usable canister fails.
+pub spec fn Pack.gives(self, outcome: Outcome, gear: Gear, meal: Meal) -> Bool {
+  match outcome {
+    :cooked(chosen) => @cooks_with(chosen, gear, meal)
+    :missed(attempts) => (every attempt in attempts { @fails_with(attempt, gear, meal) })
+      and every i, slot in @slots {
+        if slot.status is :usable {
+          any attempt in attempts { attempt.slot == i }
+        }
+      }
+  }
+}
+
+// She never goes without a meal that could be cooked, by any burn of any canister that she may use.
+pub proof fn no_meal_is_missed_needlessly(
+  pack: Pack,
+  attempts: List<Attempt>,
+  other: Attempt,
+  gear: Gear,
+  meal: Meal,
+) {
+  require pack.gives(:missed(attempts), gear, meal)
+  claim not pack.cooks_with(other, gear, meal)
+
+  if pack.cooks_with(other, gear, meal) {
+    prove every attempt in attempts { attempt.slot != other.slot } by {
+      has_one_course(other.burn, attempt.burn, gear, pack.slots[other.slot].canister, meal)
+    }
+  }
 }
 
 // Returns the pack after a meal. A burn leaves its last blend in its own canister, and nothing else
@@ -74,6 +117,15 @@ pub spec fn Pack.after_meals(self, outcomes: [Outcome]) -> Pack {
 fn Attempt.is_cooked(self) -> Bool { @burn.ending is :ready and not @needs_reserve }
 
 fn Pack.attempt(self, gear: Gear, meal: Meal, slot: Size) -> Attempt {
+  claim result.slot == slot
+  claim if @slots[slot].status is :usable {
+    if result.is_cooked() {
+      @cooks_with(result, gear, meal)
+    } else {
+      @fails_with(result, gear, meal)
+    }
+  }
+
   canister = @slots[slot].canister
   burn = simulate_burn(gear, canister, meal)
   needs_reserve = burn.ending is :ready
@@ -83,15 +135,7 @@ fn Pack.attempt(self, gear: Gear, meal: Meal, slot: Size) -> Attempt {
 
 // Picks the suggested canister if it can cook the meal, and otherwise the first that can.
 fn Pack.choose(self, gear: Gear, meal: Meal, suggested: Size?) -> Outcome {
-  claim if result is :cooked(chosen) { @cooks_with(chosen, gear, meal) }
-  claim if result is :missed(_) {
-    every i in 0..@slots.size {
-      if @slots[i].status is :usable {
-        burn = simulate_burn(gear, @slots[i].canister, meal)
-        not (burn.ending is :ready and @can_spare(i, burn))
-      }
-    }
-  }
+  claim @gives(result, gear, meal)
 
   if suggested is some(slot) and @slots[slot].status is :usable {
     attempt = @attempt(gear, meal, slot)
@@ -100,6 +144,13 @@ fn Pack.choose(self, gear: Gear, meal: Meal, suggested: Size?) -> Outcome {
 
   var failures = List<Attempt>()
   for slot in 0..@slots.size {
+    invariant every attempt in failures { @fails_with(attempt, gear, meal) }
+    invariant every i in 0..slot {
+      if @slots[i].status is :usable {
+        any attempt in failures { attempt.slot == i }
+      }
+    }
+
     if @slots[slot].status is not :usable { continue }
     attempt = @attempt(gear, meal, slot)
     if attempt.is_cooked() { return :cooked(attempt) }
@@ -113,7 +164,7 @@ pub fn Pack.cook(edit self, gear: Gear, meal: Meal, suggested: Size?) -> Outcome
   claim @keeps_reserve_of(old self)
   claim @slots.size == (old @slots).size
   claim self == (old self).after_meal(result)
-  claim if result is :cooked(chosen) { (old self).cooks_with(chosen, gear, meal) }
+  claim (old self).gives(result, gear, meal)
 
   outcome = @choose(gear, meal, suggested)
   if outcome is :cooked(chosen) {
