@@ -31,10 +31,12 @@ spec fn is_bought_at_stop(gear: Gear, leg: Leg, before: Pack, after: Pack) -> Bo
   }
 }
 
-// Says that a stop hasn't changed the gas in any canister that she already had.
-spec fn has_same_gas(before: Pack, after: Pack) -> Bool {
-  after.slots.size >= before.slots.size
-    and every i in 0..before.slots.size { after.slots[i].canister == before.slots[i].canister }
+// Says that each canister that she already had is as it was, but for being left behind at a stop.
+spec fn is_only_left_at_stop(leg: Leg, before: Pack, after: Pack) -> Bool {
+  after.slots.size >= before.slots.size and every i, slot in before.slots {
+    after.slots[i] == slot
+      or (leg.stop is not none and after.slots[i] == Slot { ..slot, status: :left_behind })
+  }
 }
 
 // Says that each of these outcomes is true of the pack as the meals before it left it.
@@ -46,8 +48,8 @@ spec fn are_outcomes_of(gear: Gear, leg: Leg, start: Pack, outcomes: [Outcome]) 
 
 spec fn LegForecast.follows_rules(self, gear: Gear, leg: Leg) -> Bool {
   is_bought_at_stop(gear, leg, @arrival, @start)
-    and has_same_gas(@arrival, @start)
-    and @end.slots.size == @start.slots.size
+    and is_only_left_at_stop(leg, @arrival, @start)
+    and @end.slots.map(slot => slot.status) == @start.slots.map(slot => slot.status)
     and @outcomes.size == leg.meals.size
     and are_outcomes_of(gear, leg, @start, @outcomes)
     and @end == @start.after_meals(@outcomes)
@@ -55,8 +57,15 @@ spec fn LegForecast.follows_rules(self, gear: Gear, leg: Leg) -> Bool {
     and @end.keeps_reserve_of(@start)
 }
 
+spec fn nothing_comes_back(legs: [LegForecast]) -> Bool {
+  every j, later in legs {
+    later.end.descends_from(later.start)
+      and every earlier in legs[..j] { later.start.descends_from(earlier.end) }
+  }
+}
+
 fn resupply(gear: Gear, leg: Leg, plan: LegPlan, arrival: Pack) -> Pack {
-  claim result.keeps_reserve_of(arrival) and has_same_gas(arrival, result)
+  claim result.keeps_reserve_of(arrival) and is_only_left_at_stop(leg, arrival, result)
   claim is_bought_at_stop(gear, leg, arrival, result)
 
   stop = leg.stop else return arrival
@@ -67,19 +76,28 @@ fn resupply(gear: Gear, leg: Leg, plan: LegPlan, arrival: Pack) -> Pack {
     pack.buy(gear, stop.sells[position])
   }
 
-  for slot in plan.leave { pack.leave(slot) }
+  for slot in plan.leave {
+    invariant is_only_left_at_stop(leg, arrival, pack)
+    invariant is_bought_at_stop(gear, leg, arrival, pack)
+
+    pack.leave(slot)
+  }
 
   pack
 }
 
 fn follow_leg(gear: Gear, leg: Leg, plan: LegPlan, arrival: Pack) -> LegForecast {
   claim result.arrival == arrival and result.follows_rules(gear, leg)
+  claim result.start.descends_from(arrival) and result.end.descends_from(result.start)
 
   start = resupply(gear, leg, plan, arrival)
   var pack = start, outcomes = List<Outcome>()
   for i, meal in leg.meals {
     invariant outcomes.size == i and are_outcomes_of(gear, leg, start, outcomes)
     invariant pack == start.after_meals(outcomes)
+    invariant pack.descends_from(start)
+    invariant pack.slots.size == start.slots.size
+    invariant every j, slot in start.slots { pack.slots[j].status == slot.status }
 
     outcomes.push(pack.cook(gear, meal, plan.suggestions[i]))
   }
@@ -95,9 +113,14 @@ pub fn follow(trip: Trip, plans: [LegPlan]) -> Forecast {
       and leg.arrival == if i == 0 { trip.pack } else { result.legs[i - 1].end }
   }
 
+  // However much later it is, burned gas hasn't come back, and nor has a canister that she left.
+  claim nothing_comes_back(result.legs)
+
   var legs = List<LegForecast>()
   for at, next in trip.legs {
     invariant legs.size == at
+    invariant nothing_comes_back(legs)
+    invariant every leg in legs { legs[at - 1].end.descends_from(leg.end) }
     invariant every i, leg in legs {
       leg.follows_rules(trip.gear, trip.legs[i])
         and leg.end.keeps_reserve_of(trip.pack)

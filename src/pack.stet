@@ -40,6 +40,16 @@ pub spec fn Pack.keeps_reserve_of(self, earlier: Pack) -> Bool {
     }
 }
 
+// Says that each canister that `earlier` had is of the same kind and has gained no fuel, and that
+// one that had been left behind is still there, untouched.
+pub spec fn Pack.descends_from(self, earlier: Pack) -> Bool {
+  @slots.size >= earlier.slots.size and every i, before in earlier.slots {
+    @slots[i].canister.kind == before.canister.kind
+      and @slots[i].canister.gas.is_part_of(before.canister.gas)
+      and if before.status is :left_behind { @slots[i] == before }
+  }
+}
+
 // Says that the reserve amount would still be there after this burn of the canister in `slot`.
 spec fn Pack.can_spare(self, slot: Int, burn: Burn) -> Bool {
   used = @slots[slot].canister.gas.by_fuel.sum() - burn.last().state.gas.by_fuel.sum()
@@ -163,7 +173,7 @@ fn Pack.choose(self, gear: Gear, meal: Meal, suggested: Size?) -> Outcome {
 pub fn Pack.cook(edit self, gear: Gear, meal: Meal, suggested: Size?) -> Outcome {
   claim @keeps_reserve_of(old self)
   claim @slots.size == (old @slots).size
-  claim self == (old self).after_meal(result)
+  claim self == (old self).after_meal(result) and @descends_from(old self)
   claim (old self).gives(result, gear, meal)
 
   outcome = @choose(gear, meal, suggested)
@@ -187,7 +197,9 @@ pub fn Pack.buy(edit self, gear: Gear, kind: Size) {
 pub fn Pack.leave(edit self, slot: Size) {
   claim @keeps_reserve_of(old self)
   claim @slots.size == (old @slots).size
-  claim every i in 0..@slots.size { @slots[i].canister == (old @slots)[i].canister }
+  claim every i, before in old @slots {
+    @slots[i] == before or (i == slot and @slots[i] == Slot { ..before, status: :left_behind })
+  }
 
   if @slots[slot].status is :usable
       and @usable_gas() - @slots[slot].canister.gas.total() >= @reserve {
