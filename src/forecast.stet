@@ -57,10 +57,20 @@ spec fn LegForecast.follows_rules(self, gear: Gear, leg: Leg) -> Bool {
     and @end.keeps_reserve_of(@start)
 }
 
+// Says that, however much later it is, neither burned gas nor a canister that she left is back.
 spec fn nothing_comes_back(legs: [LegForecast]) -> Bool {
   every j, later in legs {
     later.end.descends_from(later.start)
       and every earlier in legs[..j] { later.start.descends_from(earlier.end) }
+  }
+}
+
+// Says that the forecast keeps all the rules, from the trip's own pack to its last meal.
+pub spec fn Forecast.is_true_of(self, trip: Trip) -> Bool {
+  @legs.size == trip.legs.size and nothing_comes_back(@legs) and every i, leg in @legs {
+    leg.follows_rules(trip.gear, trip.legs[i])
+      and leg.end.keeps_reserve_of(trip.pack)
+      and leg.arrival == if i == 0 { trip.pack } else { @legs[i - 1].end }
   }
 }
 
@@ -106,15 +116,7 @@ fn follow_leg(gear: Gear, leg: Leg, plan: LegPlan, arrival: Pack) -> LegForecast
 }
 
 pub fn follow(trip: Trip, plans: [LegPlan]) -> Forecast {
-  claim result.legs.size == trip.legs.size
-  claim every i, leg in result.legs {
-    leg.follows_rules(trip.gear, trip.legs[i])
-      and leg.end.keeps_reserve_of(trip.pack)
-      and leg.arrival == if i == 0 { trip.pack } else { result.legs[i - 1].end }
-  }
-
-  // However much later it is, burned gas hasn't come back, and nor has a canister that she left.
-  claim nothing_comes_back(result.legs)
+  claim result.is_true_of(trip)
 
   var legs = List<LegForecast>()
   for at, next in trip.legs {

@@ -10,6 +10,8 @@ import ./trip { Leg, Trip }
 const readings_shown = 10
 
 pub fn describe(trip: Trip, forecast: Forecast) -> Text {
+  proved require forecast.is_true_of(trip)
+
   meals = trip.legs.sum(leg => leg.meals.size)
   cooked = meals - forecast.missed_meals()
   bought = forecast.legs.sum(leg => leg.bought().size)
@@ -196,6 +198,8 @@ fn describe_end(gear: Gear, leg: Leg, pack: Pack) -> Text {
 // Shows each burn of one day as it goes. For a meal that's missed, it shows each canister's
 // attempt.
 pub fn describe_steps(trip: Trip, forecast: Forecast, day: Int) -> Text {
+  proved require forecast.is_true_of(trip)
+
   var sections = List<Text>()
   for i, leg in forecast.legs {
     for j, meal in trip.legs[i].meals {
