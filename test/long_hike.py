@@ -1,17 +1,14 @@
 #!/usr/bin/env python3
 # Plans a six-month hike with the built program, and checks the rules against the printed report.
-import json
 import math
-import os
 import random
-import re
-import subprocess
 import sys
-from pathlib import Path
+
+from report_rules import check_trip, example
 
 day_count = int(sys.argv[1]) if len(sys.argv) > 1 else 180
-trip = json.loads((Path(__file__).parent / "../examples/high-route.json").read_text())
-capacity = {kind["name"]: kind["gas_g"] for kind in trip["canisters"]}
+trip = example()
+kinds = [kind["name"] for kind in trip["canisters"]]
 rng = random.Random(1)
 
 trip["days"] = []
@@ -23,36 +20,23 @@ for index in range(day_count):
     day = {"altitude_m": rng.randrange(1500, 3500), "temperature_c": celsius}
     day["meals"] = [breakfast, lunch, dinner]
     if index % 6 == 0:
-        sells = list(capacity) if index % 12 == 0 else ["valley-230"]
+        sells = kinds if index % 12 == 0 else ["valley-230"]
         day["resupply"] = {"name": f"Town {index}", "sells": sells}
     trip["days"].append(day)
 
-Path("trip.json").write_text(json.dumps(trip))
-report = subprocess.check_output([os.environ["PROGRAM"], "trip.json"], encoding="utf-8")
-summary, *legs = report.split("\nDays ")
-assert summary.startswith(f"This plan cooks {3 * day_count:,} of {3 * day_count:,} meals"), summary
-assert len(legs) == day_count // 6
+seen = check_trip(trip)
+assert seen["cooked"] == 3 * day_count and seen["missed"] == 0, seen
 
-gas = {"1": 120.0}
-for leg, day in zip(legs, trip["days"][::6]):
-    for action, number, kind, grams in re.findall(r"(buy|keep|leave) +#(\d+) (\S+) +(\S+) g", leg):
-        if action == "buy":
-            assert kind in day["resupply"]["sells"] and number not in gas, leg
-            gas[number] = capacity[kind]
-        assert gas[number] == float(grams), leg
-        if action == "leave":
-            del gas[number]
+# The same hike, with no shop for 12 days and some mornings that are too cold. She has a spare that
+# would cook some of the meals that she misses.
+trip["pack"].insert(0, {"canister": "winter-230", "reserve": True})
+del trip["days"][0]["resupply"]
+trip["days"][6]["resupply"]["sells"] = []
+for index, day in enumerate(trip["days"]):
+    if index % 10 == 1:
+        day["meals"][0]["temperature_c"] = -38 if index % 20 == 1 else -24
 
-    meals = re.findall(r"#(\d+) \S+ +(\S+) g .* (\d+) kPa", leg)
-    assert len(meals) == 18, leg
-    for number, grams, kpa in meals:
-        assert int(kpa) >= trip["stove"]["min_kpa"], leg
-        gas[number] -= float(grams)
-
-    left = {number: float(grams) for number, grams in re.findall(r"\n +#(\d+) \S+ +(\S+) g", leg)}
-    assert left.keys() == gas.keys(), leg
-
-    # Each printed amount is rounded to a tenth of a gram.
-    assert all(abs(left[number] - gas[number]) <= 0.05 * (len(meals) + 2) for number in gas), leg
-    assert sum(left.values()) >= trip["reserve_g"] - 0.05 * len(left), leg
-    gas = left
+seen = check_trip(trip)
+assert seen["reserve"] == math.ceil(day_count / 6), seen
+for key in ["cooked", "leave", "too little pressure", "loses pressure", "some of the reserve"]:
+    assert seen[key] > 0, (key, seen)
