@@ -7,13 +7,22 @@ from collections import Counter
 from dataclasses import dataclass
 from pathlib import Path
 
+from burn_model import Model
+
 rounding_g = 0.0501  # Each printed amount is rounded to a tenth of a gram.
+
+# The two models take different steps, and may differ by this much before any rounding.
+model_g = 0.02
+model_c = 0.25
+model_kpa = 1
+model_seconds = 2  # A long burn may differ by 1% more.
 
 
 @dataclass
 class Canister:
     kind: dict
-    grams: float
+    grams: float  # This is what the report says that it holds.
+    blend: list  # This is what the model says that it holds.
     is_reserve: bool = False
 
 
@@ -38,14 +47,18 @@ class Reader:
         self.lines = [line for line in report.splitlines() if line]
         self.at = 0
         self.kinds = {kind["name"]: kind for kind in trip["canisters"]}
+        self.model = Model(trip)
         self.pack = {}
         self.last_number = 0
         self.seen = Counter()
         self.has_passed_shop = False
         for entry in trip["pack"]:
             kind = self.kinds[entry["canister"]]
-            grams = entry["used"]["gas_left_g"] if "used" in entry else kind["gas_g"]
-            self.add(Canister(kind, round(grams, 1), entry.get("reserve", False)))
+            grams, blend = kind["gas_g"], self.model.full(kind)
+            if used := entry.get("used"):
+                grams = used["gas_left_g"]
+                blend = self.model.boiled_down(blend, used["at_c"], grams)
+            self.add(Canister(kind, grams, blend, entry.get("reserve", False)))
 
     def add(self, canister):
         self.last_number += 1
@@ -103,7 +116,7 @@ class Reader:
         burns = [self.read_meal(meal) for meal in meals]
         for meal, burn in zip(meals, burns):
             if burn:
-                self.follow_burn(burn)
+                self.follow_burn(meal, burn)
             else:
                 self.read_miss(meal)
 
@@ -132,7 +145,7 @@ class Reader:
             self.check(stop and row[1] in stop["sells"], "she only buys what the stop sells")
             kind = self.kinds[row[1]]
             self.check(float(row[2]) == kind["gas_g"], "a new canister is full")
-            self.add(Canister(kind, kind["gas_g"]))
+            self.add(Canister(kind, kind["gas_g"], self.model.full(kind)))
 
         self.check(int(carry[1]) == len(self.pack), "the count includes a spare")
         weight_g = sum(each.grams + each.kind["empty_g"] for each in self.pack.values())
@@ -148,30 +161,85 @@ class Reader:
             r" +(?P<celsius>\S+) °C +(?P<kpa>\S+) kPa"
         )
 
-    def follow_burn(self, burn):
+    def follow_burn(self, meal, burn):
         self.seen["cooked"] += 1
         canister = self.usable().get(int(burn["number"]))
         self.check(canister and canister.kind["name"] == burn["kind"], f"can't use {burn[0]}")
         self.check(int(burn["kpa"]) >= self.trip["stove"]["min_kpa"], f"no flame for {burn[0]}")
         canister.grams -= float(burn["grams"])
 
+        expected = self.model_burn(canister, meal, -model_kpa)
+        minutes, seconds = map(int, burn["time"].split(":"))
+        error_seconds = abs(minutes * 60 + seconds - expected.seconds)
+        used_g = sum(canister.blend) - sum(expected.blend)
+        self.check(
+            expected.heat_share > 0.999
+            and abs(float(burn["grams"]) - used_g) <= rounding_g + model_g
+            and error_seconds <= 0.5 + model_seconds + expected.seconds / 100
+            and abs(int(burn["celsius"]) - expected.coldest_c) <= 0.5 + model_c
+            and abs(int(burn["kpa"]) - expected.least_kpa) <= 0.5 + model_kpa,
+            f"the model has {expected} for {burn[0]}",
+        )
+        canister.blend = expected.blend
+
+    def model_burn(self, canister, meal, margin_kpa):
+        min_kpa = self.trip["stove"]["min_kpa"] + margin_kpa
+        return self.model.burn(canister.kind, canister.blend, meal, min_kpa)
+
     def read_miss(self, meal):
         self.seen["missed"] += 1
         self.take(f"Day {meal['number']}, {meal['name']}, isn't cooked")
         if not self.usable():
             self.seen[self.take("There's no canister to use")[0]] += 1
-        for number in self.usable():
+        for number, canister in self.usable().items():
             reasons = "too little pressure|loses pressure|is empty|runs out|some of the reserve"
-            self.seen[self.take(f"{self.label(number)} .*({reasons}).*")[1]] += 1
+            row = self.take(f"{self.label(number)} .*({reasons}).*")
+            self.seen[row[1]] += 1
+            self.check(self.is_true_reason(row[1], canister, meal), f"the model denies {row[0]}")
+
+    def is_true_reason(self, reason, canister, meal):
+        """A close call may go either way, so this burns with a little more and less to spare."""
+        easy = self.model_burn(canister, meal, -model_kpa)
+        hard = self.model_burn(canister, meal, model_kpa)
+        is_weak = hard.least_kpa < self.trip["stove"]["min_kpa"] + model_kpa
+        spare_g = sum(sum(each.blend) for each in self.usable().values()) - self.trip["reserve_g"]
+        used_g = sum(canister.blend) - sum(easy.blend)
+        return {
+            "too little pressure": is_weak and hard.seconds == 0 and sum(canister.blend) > 0,
+            "loses pressure": is_weak and easy.seconds > 0,
+            "is empty": sum(canister.blend) == 0,
+            "runs out": sum(easy.blend) <= model_g and easy.seconds > 0,
+            "some of the reserve": easy.heat_share > 0.999 and used_g > spare_g - model_g,
+        }[reason]
 
     def read_end(self, day, burn_counts):
         if self.pack:
             self.take(f"Left at the end, at {day['altitude_m']:,} m")
         for number, canister in self.pack.items():
-            grams = float(self.take(rf"{self.label(number)} +(\S+) g.*")[1])
+            row = self.take(rf"{self.label(number)} +(\S+) g(.*)(?:down to (\S+) °C|won't light)")
+            grams = float(row[1])
             slack_g = rounding_g * (burn_counts[number] + 2) if number in burn_counts else 0
             self.check(abs(grams - canister.grams) <= slack_g, "a canister only loses what it burns")
             canister.grams = grams
+            self.check(abs(grams - sum(canister.blend)) <= rounding_g + model_g, "the gas is right")
+            self.check_blend(canister.blend, row[2])
+            self.check_lighting(canister.blend, day["altitude_m"], row[3])
+
+    def check_blend(self, blend, text):
+        percents = {name: int(percent) for percent, name in re.findall(r"(\d+)% (\w+)", text)}
+        for fuel, grams in zip(self.trip["fuels"], blend):
+            error_g = abs(percents.get(fuel["name"], 0) / 100 * sum(blend) - grams)
+            self.check(error_g <= 0.005 * sum(blend) + model_g, f"the model's blend is {blend}")
+
+    def check_lighting(self, blend, altitude_m, celsius):
+        def spare_kpa(at_c):
+            return self.model.kpa(blend, at_c, altitude_m) - self.trip["stove"]["min_kpa"]
+
+        if celsius is None:
+            self.check(sum(blend) == 0, "only an empty canister won't light on a hot day")
+        else:
+            lights = spare_kpa(int(celsius)) >= -model_kpa
+            self.check(lights and spare_kpa(int(celsius) - 1) < model_kpa, "it lights down to that")
 
 
 def check_trip(trip):

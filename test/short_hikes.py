@@ -1,0 +1,59 @@
+#!/usr/bin/env python3
+# Checks the reports of many short hikes, with odd packs and stops, and all of the file's fields.
+import random
+import sys
+from collections import Counter
+
+from report_rules import check_trip, example
+
+
+def random_meal(rng):
+    meal = {"name": "tea"}
+    for field in rng.sample(["water_ml", "snow_to_melt_g", "snow_to_boil_g"], rng.randint(1, 2)):
+        meal[field] = rng.randint(100, 900)
+    ranges = {"water_c": (0, 60), "altitude_m": (0, 4000)}
+    ranges |= {"temperature_c": (-20, 25), "canister_c": (5, 25)}
+    for field, (low, high) in ranges.items():
+        if rng.random() < 0.25:
+            meal[field] = rng.randint(low, high)
+    return meal
+
+
+def random_trip(rng):
+    trip = example()
+    names = [kind["name"] for kind in trip["canisters"]]
+    rng.shuffle(trip["fuels"])
+    trip["canisters"][1]["blend_percent"] = {"propane": 12.5, "isobutane": 30, "butane": 57.5}
+    del trip["canisters"][2]["air_warming_w_k"]
+    if rng.random() < 0.5:
+        del trip["stove"]["heat_to_canister_percent"]
+
+    trip["reserve_g"] = rng.choice([0, 0, 20, 110, 300])
+    trip["pack"] = []
+    for _ in range(rng.randint(0, 3)):
+        entry = {"canister": rng.choice(names), "reserve": rng.random() < 0.3}
+        if rng.random() < 0.6:
+            entry["used"] = {"gas_left_g": rng.choice([0, 5, 40, 110]), "at_c": rng.randint(-9, 25)}
+        trip["pack"].append(entry)
+
+    trip["days"] = []
+    for number in range(rng.randint(1, 5)):
+        day = {"altitude_m": rng.randint(-400, 4000), "temperature_c": rng.randint(-25, 25)}
+        day["meals"] = [random_meal(rng) for _ in range(rng.randint(0, 3))]
+        if rng.random() < 0.35:
+            sells = rng.sample(names, rng.randint(0, 2))
+            day["resupply"] = {"name": f"Town {number}", "sells": sells}
+        trip["days"].append(day)
+    return trip
+
+
+seen = Counter()
+for seed in range(int(sys.argv[1]) if len(sys.argv) > 1 else 200):
+    try:
+        seen += check_trip(random_trip(random.Random(seed)))
+    except AssertionError as error:
+        sys.exit(f"seed {seed}: {error}")
+
+actions = ["buy", "keep", "leave", "reserve", "short", "cooked", "There's no canister to use"]
+reasons = ["too little pressure", "loses pressure", "is empty", "runs out", "some of the reserve"]
+assert all(seen[key] > 0 for key in actions + reasons), seen
