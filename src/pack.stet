@@ -201,8 +201,8 @@ pub fn Pack.leave(edit self, slot: Size) {
     @slots[i] == before or (i == slot and @slots[i] == Slot { ..before, status: :left_behind })
   }
 
-  if @slots[slot].status is :usable
-      and @usable_gas() - @slots[slot].canister.gas.total() >= @reserve {
+  gas = @slots[slot].canister.gas.total()
+  if @slots[slot].status is :usable and (gas == 0 or @usable_gas() - gas >= @reserve) {
     @slots[slot].status = :left_behind
   }
 }

@@ -1,4 +1,4 @@
-import ./samples { full, sample_gear, summer, tea, usable, winter }
+import ./samples { blend, full, sample_gear, summer, tea, usable, winter }
 
 fn Pack.cook_tea(edit self, air_c: F64, suggested: Size?) -> Size? {
   :cooked(attempt) = @cook(sample_gear, tea(500.0, air_c), suggested) else return none
@@ -46,4 +46,19 @@ test "a canister is only left behind once another holds the reserve, and then ca
   pack.leave(0)
   expect pack.slots[0].status == :left_behind
   expect pack.cook_tea(-5.0, 0) is none
+}
+
+test "a canister can be left if the others hold just the reserve, and not a microgram less" {
+  (reserve, status) = each((100_000_000, Status.left_behind), (100_000_001, Status.usable))
+  var pack = Pack([usable(winter), usable(summer)], reserve)
+  pack.leave(0)
+  expect pack.slots[0].status == status
+}
+
+test "an empty canister can be left even if the pack is short of the reserve" {
+  empty = Slot { canister: Canister { kind: summer, gas: blend(0.0, 0.0) }, status: :usable }
+  var pack = Pack([empty, usable(winter)], 125_000_000)
+  pack.leave(0)
+  pack.leave(1)
+  expect pack.slots.map(slot => slot.status) == [:left_behind, :usable]
 }

@@ -1,7 +1,7 @@
 import random
 import ./forecast { Forecast, follow }
 import ./pack { Pack, Slot }
-import ./samples { full, large, leg_with, sample_gear, summer, tea, usable, winter }
+import ./samples { blend, full, large, leg_with, sample_gear, summer, tea, usable, winter }
 import ./trip { Leg }
 
 fn trip_with(packed: List<Size>, reserve_g: Int, legs: List<Leg>) -> Trip {
@@ -82,8 +82,7 @@ fn random_trip(seed: u64, leg_count: Int, meal_count: Int) -> Trip {
   trip_with(packed, rng.below(3) * 35, legs)
 }
 
-test "the forecast bears out what the planner expected" (seed: u64) {
-  trip = random_trip(seed, 3, 4)
+fn expect_draft_borne_out(trip: Trip) {
   draft = search(trip, 6)
   plans = draft.to_plans(trip)
   forecast = follow(trip, plans)
@@ -95,6 +94,23 @@ test "the forecast bears out what the planner expected" (seed: u64) {
       none
     })
   }
+}
+
+test "the forecast bears out what the planner expected" (seed: u64) {
+  expect_draft_borne_out(random_trip(seed, 3, 4))
+}
+
+test "it also does with a spare or a low canister, and a stop that sells nothing" {
+  low = Slot {
+    canister: Canister { kind: summer, gas: blend(0.0, each(0.0, 5.0, 30.0)) },
+    status: :usable,
+  }
+
+  other = Slot { ..usable(winter), status: each(:usable, :reserve) }
+  pack = Pack([other, low], each(0, 30, 125, 200) * 1_000_000)
+  meals = [tea(500.0, 20.0), tea(500.0, -5.0)]
+  legs = [leg_with(none, meals), leg_with([], meals), leg_with([summer], meals)]
+  expect_draft_borne_out(Trip { gear: sample_gear, pack, legs })
 }
 
 test "even the narrowest search buys the reserve, and any meal that can be bought" (seed: u64) {
