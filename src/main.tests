@@ -37,7 +37,8 @@ table Variation | from: Str                     | to: Str                   | sa
   short_data    | "[-50, 70.6], [-30, 167.8], " | ""                        | "leaves the vapor pressure data at -10 °C"
 }
 
-test "the report says why a meal isn't cooked" (variation: Variation) with scenarios {
+test "the report says why a meal isn't cooked" with scenarios {
+  variation = each(Variation.all)
   with_tool(() => {
     result = run_on(example().replace(variation.from, variation.to))
     expect result.exit_code == 1

@@ -49,6 +49,19 @@ test "a reserve can take several canisters" {
     == [[summer, summer, summer]]
 }
 
+test "for the same weight, it buys fewer canisters" {
+  var trip = trip_with([], 200, [leg_with([summer, large], [])])
+  trip.gear.kinds[large].full = blend(0.0, 200.0)
+  trip.gear.kinds[large].empty_g = 200.0
+  expect kinds_bought(forecast_for(trip)) == [[large]]
+}
+
+test "an empty canister isn't carried on toward a reserve that's short" {
+  empty = Slot { canister: Canister { kind: summer, gas: blend(0.0, 0.0) }, status: :usable }
+  trip = Trip { gear: sample_gear, pack: Pack([empty], 20_000_000), legs: [leg_with([], [])] }
+  expect forecast_for(trip).legs[0].start.slots[0].status == :left_behind
+}
+
 // Returns the meals that are missed and the gram-days that are carried.
 fn score(trip: Trip, forecast: Forecast) -> (Int, Int) {
   var gram_days = 0

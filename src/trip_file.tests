@@ -34,6 +34,9 @@ test "names have to be unique and known" {
 test "amounts have to make sense" {
   expect problem(`"butane": 80`, `"butane": 79.5`)
     == "canister valley-230: the blend adds up to 99.50%, and not 100%"
+  expect problem(`"butane": 80`, `"butane": 80.01`)
+    == "canister valley-230: the blend adds up to 100.01%, and not 100%"
+  expect problem(": 120", ": 230") == "nothing"
   expect problem(": 120", ": 231") == "pack: valley-230 can't hold 231 g of gas"
   expect problem(": 700", ": 0")
     == "day 1, dinner: needs water_ml, snow_to_melt_g or snow_to_boil_g"
@@ -42,6 +45,8 @@ test "amounts have to make sense" {
 test "the vapor pressure data has to cover the trip" {
   expect problem(": -9", ": -51")
     == "day 6, breakfast: the vapor pressure data for propane doesn't reach -51 °C"
+  expect problem(`"canister_c": 15`, `"canister_c": 41`)
+    == "day 8, breakfast: the vapor pressure data for propane doesn't reach 41 °C"
   expect problem(`"at_c": 10`, `"at_c": 41`)
     == "pack: the vapor pressure data for propane doesn't reach 41 °C"
 }
@@ -57,6 +62,15 @@ test "a misspelled field or a number that's out of range is reported with its li
 
 test "a name can't send control codes to the terminal" {
   expect problem("Pass Hut", `\u001b[2J`).ends_with("can't be blank or have control characters")
+}
+
+test "a trip needs a fuel and a canister" {
+  (noun, next) = each(("fuel", "canisters"), ("canister", "stove"))
+  (before, _) = example().cut_text(`"` + noun + `s"`)
+  (_, some(after)) = example().cut_text(`"` + next + `"`) else panic("the example has that field")
+  expect parse("{before}\"{noun}s\": [], \"{next}\"{after}") fails InvalidTrip {
+    message: "a trip needs at least one {noun}",
+  }
 }
 
 test "a trip needs a day" {
