@@ -18,7 +18,8 @@
 - A meal is cooked on one canister. To swap partway, she enters it as two meals.
 - A canister is back at the air's temperature by the next meal. Snow is at the air's temperature, or 0 °C if that's lower.
 - Vapor pressure is never extrapolated. A file is refused if any fuel's data doesn't reach a meal's starting temperature, and a burn that then leaves the data doesn't count as cooked.
-- Canisters, even empty ones, are only left behind at a stop. A stop never runs out of what it sells.
+- Canisters, even empty ones, are only left behind at a stop, and are then gone for good. An empty one can be left even if the pack is short of the reserve.
+- A stop never runs out of what it sells.
 - From the first stop that sells gas, the plan buys enough to carry the reserve. Before that, the report says if the pack is short of it.
 - The reserve amount may be weak gas. The report gives the temperature down to which each canister still lights.
 - A part-used canister's blend is estimated by boiling a full one down at its `at_c`.

@@ -49,14 +49,21 @@ The plan aims to cook the most meals, and then to carry the least weight. The se
 
 ## What's proved, and what's tested
 
-These are proved of the forecast, whatever plan the search suggests:
+These are proved of the forecast that the report is given, whatever plan the search suggests:
 - A meal only counts as cooked if the canister has gas, and the stove's least pressure, at every step until the pot has had the heat that it needs.
-- A burn starts from its canister's own blend, and leaves its last blend there. It adds no fuel, and changes no other canister. A stop changes no canister's gas.
+- A burn starts with an unheated pot, and skips no step. Each step draws at most a 2,000th of a full canister, before each fuel's share is rounded up to a microgram. The pot gains just the stove's share of the heat of the gas that was burned.
+- Each burn starts from the blend that its canister was last left with, even across a stop, and leaves its last blend there. No canister ever gains fuel, or changes while it isn't lit. A missed meal uses no gas.
+- A meal is only missed if no usable canister in the pack, as it is then, has a burn that cooks it and spares the reserve. Each one's burn ends for the reason that's recorded.
 - No meal or stop takes the pack below the reserve, or further below it. A reserve canister is never used or left behind.
 - A canister is only added at a stop that sells its kind, and is full.
-- A meal is only missed if no usable canister in the pack, as it is then, has a burn that cooks it and spares the reserve.
+- A canister is only left behind at a stop, and is then never used or carried again.
+
+The proofs begin with the trip as it was read, and end before the report is put into words. They share the program's formulas for the physics, so they don't show that those are right. Nor do they rule out a crash, or a run that never ends.
 
 These are only tested:
-- The physics: pressure, the heat that's needed and delivered, cooling, and losing the most volatile fuel first. The tests use handbook values, answers worked by hand and a second model.
-- The search: that it buys enough for the meals and the reserve, and on small trips does as well as trying every plan.
-- Reading the file, whose ranges and names are checked on each run, and printing the report.
+- The physics: pressure, each fuel's share of the vapor, the heat that's needed, time, cooling, losing the most volatile fuel first, and the blend of a part-used canister. The tests use handbook values, answers worked by hand and two other models.
+- The search: that it buys enough for the meals and the reserve, that the forecast does what it planned, and that on small trips it does as well as trying every plan.
+- Reading the file, printing the report, and the exit code. The scripts in test/ check the printed plans of two six-month hikes and 200 short ones against the rules, and against a model that reads the file for itself.
+- That a trip with extreme numbers is refused or forecast, with no crash.
+
+The file's ranges and names, and that its vapor pressure data reaches each meal's starting temperature, are checked on each run.
