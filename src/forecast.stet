@@ -80,18 +80,9 @@ fn resupply(gear: Gear, leg: Leg, plan: LegPlan, arrival: Pack) -> Pack {
 
   stop = leg.stop else return arrival
   var pack = arrival
-  for position in plan.buy {
-    invariant is_bought_at_stop(gear, leg, arrival, pack)
+  for position in plan.buy { pack.buy(gear, stop.sells[position]) }
 
-    pack.buy(gear, stop.sells[position])
-  }
-
-  for slot in plan.leave {
-    invariant is_only_left_at_stop(leg, arrival, pack)
-    invariant is_bought_at_stop(gear, leg, arrival, pack)
-
-    pack.leave(slot)
-  }
+  for slot in plan.leave { pack.leave(slot) }
 
   pack
 }
@@ -105,9 +96,6 @@ fn follow_leg(gear: Gear, leg: Leg, plan: LegPlan, arrival: Pack) -> LegForecast
   for i, meal in leg.meals {
     invariant outcomes.size == i and are_outcomes_of(gear, leg, start, outcomes)
     invariant pack == start.after_meals(outcomes)
-    invariant pack.descends_from(start)
-    invariant pack.slots.size == start.slots.size
-    invariant every j, slot in start.slots { pack.slots[j].status == slot.status }
 
     outcomes.push(pack.cook(gear, meal, plan.suggestions[i]))
   }

@@ -155,11 +155,6 @@ fn Pack.choose(self, gear: Gear, meal: Meal, suggested: Size?) -> Outcome {
   var failures = List<Attempt>()
   for slot in 0..@slots.size {
     invariant every attempt in failures { @fails_with(attempt, gear, meal) }
-    invariant every i in 0..slot {
-      if @slots[i].status is :usable {
-        any attempt in failures { attempt.slot == i }
-      }
-    }
 
     if @slots[slot].status is not :usable { continue }
     attempt = @attempt(gear, meal, slot)
