@@ -23,6 +23,12 @@ test "the winter canister is saved for the cold meals" {
   expect forecast_for(trip_with([winter, summer], 0, [leg_with(none, meals)])).missed_meals() == 0
 }
 
+test "it's still saved if the cold is weeks away, and the shops only sell summer gas" {
+  warm = leg_with([summer], List.filled_by(30, i => tea(F64(300 + i % 3 * 200), 25.0)))
+  legs = List.filled(3, warm) + [leg_with([summer], List.filled(4, tea(500.0, -4.0)))]
+  expect forecast_for(trip_with([large], 20, legs)).missed_meals() == 0
+}
+
 test "one large canister beats two small ones, and the reserve counts" {
   (count, reserve_g, kind) = each((12, 0, summer), (12, 20, large), (16, 0, large))
   legs = [leg_with([winter, summer, large], List.filled(count, tea(450.0, 35.0)))]
