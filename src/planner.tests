@@ -146,6 +146,64 @@ test "even the narrowest search buys the reserve, and any meal that can be bough
   }
 }
 
+// A meal that has to come from the pack, and the gas that has to be left there after it.
+data PackMeal { meal: Meal, reserve: Int }
+
+// Tries every choice of canister for every meal.
+fn fewest_missed(canisters: [Canister], meals: [PackMeal]) -> Int {
+  first = meals.first() else return 0
+  var counts = List<Int>()
+  for i, canister in canisters {
+    burn = simulate_burn(sample_gear, canister, first.meal)
+    if burn.ending is not :ready { continue }
+    var after = copy canisters
+    after[i].gas = burn.last().state.gas
+    if after.sum(left => left.gas.total()) >= first.reserve {
+      counts.push(fewest_missed(after, meals[1..]))
+    }
+  }
+
+  counts.min() else (1 + fewest_missed(canisters, meals[1..]))
+}
+
+// Makes a trip whose shops tend to lack winter gas, with a warm spell after each of them.
+fn trip_with_warm_spells(seed: u64) -> Trip {
+  var trip = random_trip(seed, 3, 2), rng = random.new(seed)
+  for edit leg in trip.legs {
+    edit stop = leg.stop else continue
+    if rng.below(4) > 0 { stop.sells = [summer] }
+    if stop.sells.is_empty() { continue }
+    leg.meals = List.filled(rng.below(16), tea(600.0, 25.0)) + leg.meals
+    leg.days = leg.meals.size
+  }
+
+  trip
+}
+
+// Returns the meals that no gas that's been on sale by then can cook.
+fn pack_meals(trip: Trip) -> List<PackMeal> {
+  var sold = List<Size>(), meals = List<PackMeal>()
+  for leg in trip.legs {
+    if leg.stop is some(stop) { sold.extend(stop.sells) }
+    for meal in leg.meals {
+      if not sold.any(kind => simulate_burn(sample_gear, full(kind), meal).ending is :ready) {
+        meals.push(PackMeal { meal, reserve: if sold.is_empty() { trip.pack.reserve } else { 0 } })
+      }
+    }
+  }
+
+  meals
+}
+
+// She could buy gas for every meal that it can cook, and save her own for the rest. A narrow search
+// of a short trip has to drop drafts, as the real one does on a long trip.
+test "no meal is lost to save weight, however narrow the search is" (seed: u64) {
+  trip = trip_with_warm_spells(seed)
+  packed = trip.pack.slots.map(slot => slot.canister)
+  forecast = follow(trip, search(trip, 2).to_plans(trip))
+  expect forecast.missed_meals() <= fewest_missed(packed, pack_meals(trip))
+}
+
 // Returns every list of `length` numbers that are below `base`.
 fn sequences(base: Int, length: Int) -> List<List<Size>> {
   List.filled_by(base.pow(length), n => List.filled_by(length, i => Size(n / base.pow(i) % base)))
