@@ -45,7 +45,7 @@ It's for an upright steel canister, which gives off vapor. The blend's pressure 
 
 It leaves out wind, the extra heat that a pot loses over a slow flame, and the last gram or so of vapor that a canister never gives up. It hasn't been compared with a real stove. The plan spends weak gas first, so some meals will be close calls: for a margin, raise `min_kpa` and lower `efficiency_percent`.
 
-The plan aims to cook the most meals, and then to carry the least weight. The search doesn't try everything, so a better plan may exist. Six months of meals take about two seconds.
+The plan aims to cook the most meals, and then to carry the least weight. The search doesn't try everything, so a better plan may exist. If its lightest plan would use up your own canisters before meals that no shop's gas can cook, it saves them for those meals alone. Six months of meals take a few seconds.
 
 ## What's proved, and what's tested
 
@@ -62,7 +62,7 @@ The proofs begin with the trip as it was read, and end before the report is put 
 
 These are only tested:
 - The physics: pressure, each fuel's share of the vapor, the heat that's needed, time, cooling, losing the most volatile fuel first, and the blend of a part-used canister. The tests use handbook values, answers worked by hand and two other models.
-- The search: that it buys enough for the meals and the reserve, that the forecast does what it planned, and that on small trips it does as well as trying every plan.
+- The search: that it buys enough for the meals and the reserve, that it saves your own gas for the meals that need it, that the forecast does what it planned, and that on small trips it does as well as trying every plan.
 - Reading the file, printing the report, and the exit code. The scripts in test/ check the printed plans of two six-month hikes and 200 short ones against the rules, and against a model that reads the file for itself.
 - That a trip with extreme numbers is refused or forecast, with no crash.
 

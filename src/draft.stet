@@ -20,6 +20,7 @@ pub data Held {
   source: Source,
   next_leg: Size,  // This is the first leg that it hasn't been carried on.
   meals: List<MealId> = [],
+  booked: List<MealId> = [],  // It's saved for these meals, and cooks no other until they're done.
 }
 
 // Drafts branch often, so they share their canisters.
@@ -69,6 +70,20 @@ pub fn Draft.new(trip: Trip) -> Draft {
   draft
 }
 
+// Returns a new draft in which each of her canisters is booked for what it cooks in `rationed`.
+pub fn Draft.booked_as(trip: Trip, rationed: Draft) -> Draft {
+  var draft = Draft(trip)
+  for index, held in rationed.held {
+    draft.held[index].edit_value(packed => packed.booked = held.meals)
+  }
+
+  draft
+}
+
+pub fn Draft.has_booking(self, meal: MealId) -> Bool {
+  @held.any(held => held.booked.first() == meal)
+}
+
 pub fn Draft.gas_carried_on(self, leg: Size) -> Int {
   @held.sum(held => if held.is_carried_on(leg) { held.canister.gas.total() } else { 0 })
 }
@@ -98,6 +113,7 @@ pub fn Draft.cook(edit self, index: Size, meal: MealId, left: Gas) {
   @held[index].edit_value(held => {
     held.canister.gas = left
     held.meals.push(meal)
+    held.booked.retain(booked => booked != meal)
   })
 }
 

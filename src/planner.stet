@@ -16,18 +16,61 @@ const beam_width = 256
 const drafts_per_load = 2
 
 // What the search needs to know on one leg.
-type Stage { trip: read Trip, leg: Size, offers: List<Held>, volatilities: [F64], width: Int }
+type Stage {
+  trip: read Trip,
+  leg: Size,
+  offers: List<Held>,
+  has_passed_shop: Bool,
+  volatilities: [F64],
+  width: Int,
+}
+
+fn Stage.new(trip: Trip, leg: Size, volatilities: [F64], width: Int) -> Stage {
+  on_sale = offers(trip, leg)
+  Stage { trip, leg, has_passed_shop: not on_sale.is_empty(), offers: on_sale, volatilities, width }
+}
 
 pub fn plan(trip: Trip) -> List<LegPlan> { search(trip, beam_width).to_plans(trip) }
 
+// A search that favors light drafts can use up her own canisters long before the meals that nothing
+// else can cook. If that costs a meal, this searches again with them booked for those meals.
 fn search(trip: Trip, width: Int) -> Draft {
+  lightest = complete(trip, Draft(trip), width)
+  if lightest.missed == 0 { return lightest }
+  rationed = ration(trip)
+  if lightest.missed <= rationed.missed { return lightest }
+  complete(trip, Draft.booked_as(trip, rationed), width)
+}
+
+fn complete(trip: Trip, take start: Draft, width: Int) -> Draft {
   volatilities = coldest_pressures(trip)
-  var drafts: List<Draft> = [Draft(trip)]
+  var drafts: List<Draft> = [start]
   for leg in 0..trip.legs.size {
-    stage = Stage { trip, leg, offers: offers(trip, leg), volatilities, width }
+    stage = Stage(trip, leg, volatilities, width)
     for edit draft in drafts { draft.retire_where(held => stage.is_spent(held)) }
     for meal in 0..trip.legs[leg].meals.size { drafts = stage.serve(drafts, meal) }
     drafts = stage.cover_reserve(drafts)
+  }
+
+  drafts[0]
+}
+
+// Shares her own canisters among just the meals that no new one can cook. They're all carried to
+// the end, so that weight plays no part.
+fn ration(trip: Trip) -> Draft {
+  var start = Draft(trip)
+  for index in 0..start.held.size { start.carry(trip, trip.legs.size - 1, index) }
+
+  volatilities = coldest_pressures(trip)
+  var drafts: List<Draft> = [start]
+  for leg in 0..trip.legs.size {
+    var stage = Stage(trip, leg, volatilities, beam_width)
+    on_sale = replace(edit stage.offers, [])
+    for i, meal in trip.legs[leg].meals {
+      if on_sale.all(offer => gas_after(trip.gear, offer.canister, meal) is none) {
+        drafts = stage.serve(drafts, i)
+      }
+    }
   }
 
   drafts[0]
@@ -50,6 +93,7 @@ fn gas_after(gear: Gear, canister: Canister, meal: Meal) -> Gas? {
 
 // A canister is of no more use if it's empty, or if a new one like it would be less to carry.
 fn Stage.is_spent(self, held: Held) -> Bool {
+  if not held.booked.is_empty() { return false }
   held.canister.gas.total() == 0 or @offers.any(offer => {
     offer.canister.kind == held.canister.kind
       and offer.cost_to_carry(@trip, @leg) < held.cost_to_carry(@trip, @leg)
@@ -64,10 +108,12 @@ fn Stage.serve(self, drafts: [Draft], meal: Size) -> List<Draft> {
   var branches = List<Draft>()
   for draft in drafts {
     count_before = branches.size
+    is_booked = draft.has_booking(id)
     @for_each_choice(
       draft,
       held => {
-        gas_left.get(held.canister) is some(left)
+        (if is_booked { held.booked.first() == id } else { held.booked.is_empty() })
+          and gas_left.get(held.canister) is some(left)
           and @can_spare(draft, held.canister.gas.total() - left.total())
       },
       (take branch, index) => {
@@ -100,7 +146,7 @@ fn Stage.try_each_canister(self, drafts: [Draft], meal: Meal) -> Map<Canister, G
 
 // Once there's been a shop, `cover_reserve` can make up the reserve in hindsight.
 fn Stage.can_spare(self, draft: Draft, micrograms: Int) -> Bool {
-  not @offers.is_empty()
+  @has_passed_shop
     or draft.held.sum(held => held.canister.gas.total()) - micrograms >= @trip.pack.reserve
 }
 

@@ -101,8 +101,7 @@ fn random_trip(seed: u64, leg_count: Int, meal_count: Int) -> Trip {
   trip_with(packed, rng.below(3) * 35, legs)
 }
 
-fn expect_draft_borne_out(trip: Trip) {
-  draft = search(trip, 6)
+fn expect_borne_out(trip: Trip, draft: Draft) {
   plans = draft.to_plans(trip)
   forecast = follow(trip, plans)
   expect score(trip, forecast) == (draft.missed, draft.gram_days)
@@ -116,7 +115,8 @@ fn expect_draft_borne_out(trip: Trip) {
 }
 
 test "the forecast bears out what the planner expected" (seed: u64) {
-  expect_draft_borne_out(random_trip(seed, 3, 4))
+  trip = random_trip(seed, 3, 4)
+  expect_borne_out(trip, search(trip, 6))
 }
 
 test "it also does with a spare or a low canister, and a stop that sells nothing" {
@@ -129,7 +129,8 @@ test "it also does with a spare or a low canister, and a stop that sells nothing
   pack = Pack([other, low], each(0, 30, 125, 200) * 1_000_000)
   meals = [tea(500.0, 20.0), tea(500.0, -5.0)]
   legs = [leg_with(none, meals), leg_with([], meals), leg_with([summer], meals)]
-  expect_draft_borne_out(Trip { gear: sample_gear, pack, legs })
+  trip = Trip { gear: sample_gear, pack, legs }
+  expect_borne_out(trip, search(trip, 6))
 }
 
 test "even the narrowest search buys the reserve, and any meal that can be bought" (seed: u64) {
@@ -202,6 +203,14 @@ test "no meal is lost to save weight, however narrow the search is" (seed: u64) 
   packed = trip.pack.slots.map(slot => slot.canister)
   forecast = follow(trip, search(trip, 2).to_plans(trip))
   expect forecast.missed_meals() <= fewest_missed(packed, pack_meals(trip))
+}
+
+test "with her canisters booked, it misses no more than the ration, and is borne out" (seed: u64) {
+  trip = trip_with_warm_spells(seed)
+  rationed = ration(trip)
+  draft = complete(trip, Draft.booked_as(trip, rationed), 2)
+  expect draft.missed <= rationed.missed
+  expect_borne_out(trip, draft)
 }
 
 // Returns every list of `length` numbers that are below `base`.
