@@ -2,7 +2,7 @@ import ./burn { Ending, Reading, simulate_burn }
 import ./canister { Canister }
 import ./forecast { LegPlan, follow }
 import ./pack { Slot }
-import ./samples { blend, leg_with, sample_gear, summer, tea, usable }
+import ./samples { blend, leg_with, sample_gear, summer, tea, usable, winter }
 
 // Describes a burn that starts at 20 °C, and ends at -3 °C with this share of the heat delivered.
 fn verdict_on(ending: Ending, heat_share: F64) -> Text {
@@ -32,6 +32,20 @@ fn cold_trip(slots: List<Slot>, reserve: Int) -> (Trip, Forecast) {
 test "a pack that holds just the reserve isn't short of it" {
   (trip, forecast) = cold_trip([usable(summer)], 100_000_000)
   expect describe(trip, forecast).ends_with("Of that, 100.0 g is the reserve\n")
+}
+
+test "the end of the data isn't given as the temperature at which a canister stops lighting" {
+  // Winter gas lights down to -24 °C, and summer gas down to 4 °C.
+  (kind, points, says) = each(
+    (winter, (2, 5), "lights at 0 °C, where the data ends"),
+    (summer, (0, 3), "won't light at 0 °C, where the data ends"),
+  )
+  var gear = copy sample_gear
+  for edit fuel in gear.fuels {
+    fuel.vapor_pressure_c_kpa = copy fuel.vapor_pressure_c_kpa[points.0..points.1]
+  }
+
+  expect describe_end(gear, leg_with(none, []), Pack([usable(kind)], 0)).ends_with("  {says}\n")
 }
 
 test "the steps of a missed meal show each canister that she may use" {
