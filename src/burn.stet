@@ -179,11 +179,25 @@ pub fn simulate_burn(gear: Gear, canister: Canister, meal: Meal) -> Burn {
   }
 }
 
+// Says whether the canister gives a flame at this temperature, or returns none outside the data.
+fn Gear.lights_at(self, canister: Canister, altitude_m: Altitude, celsius: Int) -> Bool? {
+  vapor = try canister.gas.vapor(@fuels, F64(celsius))
+  @stove.burns_at(vapor.kpa - air_kpa(altitude_m))
+}
+
 // Returns the lowest whole temperature, within the data, at which the canister gives a flame.
 pub fn Gear.lights_down_to_c(self, canister: Canister, altitude_m: Altitude) -> Int? {
+  // A limit is only given if the data shows that there's no flame a degree below it.
+  claim if result is some(limit) {
+    @lights_at(canister, altitude_m, limit) == true
+      and @lights_at(canister, altitude_m, limit - 1) == false
+  }
+
+  // Only an empty canister is written off at every temperature.
+  claim if result is none { canister.gas.total() == 0 }
+
   for celsius in -100..=100 {
-    vapor = canister.gas.vapor(@fuels, F64(celsius)) else continue
-    if @stove.burns_at(vapor.kpa - air_kpa(altitude_m)) { return celsius }
+    if @lights_at(canister, altitude_m, celsius) == true { return celsius }
   }
 
   none
