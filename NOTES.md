@@ -21,5 +21,5 @@
 - Canisters, even empty ones, are only left behind at a stop, and are then gone for good. An empty one can be left even if the pack is short of the reserve.
 - A stop never runs out of what it sells.
 - From the first stop that sells gas, the plan buys enough to carry the reserve. Before that, the report says if the pack is short of it.
-- The reserve amount may be weak gas. The report gives the temperature down to which each canister still lights.
+- The reserve amount may be weak gas. The report gives the temperature down to which each canister still lights, or says that the data ends first.
 - A part-used canister's blend is estimated by boiling a full one down at its `at_c`.

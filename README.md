@@ -58,6 +58,8 @@ These are proved of the forecast that the report is given, whatever plan the sea
 - A canister is only added at a stop that sells its kind, and is full.
 - A canister is only left behind at a stop, and is then never used or carried again.
 
+It's also proved that a canister lights at its "lights down to" temperature, and has no flame one degree lower.
+
 The proofs begin with the trip as it was read, and end before the report is put into words. They share the program's formulas for the physics, so they don't show that those are right. Nor do they rule out a crash, or a run that never ends.
 
 These are only tested:

@@ -185,22 +185,41 @@ fn Gear.lights_at(self, canister: Canister, altitude_m: Altitude, celsius: Int) 
   @stove.burns_at(vapor.kpa - air_kpa(altitude_m))
 }
 
-// Returns the lowest whole temperature, within the data, at which the canister gives a flame.
-pub fn Gear.lights_down_to_c(self, canister: Canister, altitude_m: Altitude) -> Int? {
+// What the data says of the lowest whole temperature at which a canister gives a flame.
+pub type Lighting =
+  | down_to(Int)
+  | at_coldest_known(Int)
+  | not_at_warmest_known(Int)
+  | unknown
+  | empty
+
+pub fn Gear.lighting(self, canister: Canister, altitude_m: Altitude) -> Lighting {
   // A limit is only given if the data shows that there's no flame a degree below it.
-  claim if result is some(limit) {
-    @lights_at(canister, altitude_m, limit) == true
+  claim match result {
+    :down_to(limit) => @lights_at(canister, altitude_m, limit) == true
       and @lights_at(canister, altitude_m, limit - 1) == false
+    :at_coldest_known(edge) => @lights_at(canister, altitude_m, edge) == true
+    :not_at_warmest_known(edge) => @lights_at(canister, altitude_m, edge) == false
+    :unknown | :empty => true
   }
 
   // Only an empty canister is written off at every temperature.
-  claim if result is none { canister.gas.total() == 0 }
+  claim (result is :empty) == (canister.gas.total() == 0)
 
+  if canister.gas.total() == 0 { return :empty }
+  var too_cold: Int? = none
   for celsius in -100..=100 {
-    if @lights_at(canister, altitude_m, celsius) == true { return celsius }
+    invariant if too_cold is some(known) { @lights_at(canister, altitude_m, known) == false }
+
+    lights = @lights_at(canister, altitude_m, celsius) else continue
+    if lights {
+      return if too_cold == celsius - 1 { :down_to(celsius) } else { :at_coldest_known(celsius) }
+    }
+
+    too_cold = celsius
   }
 
-  none
+  if too_cold is some(edge) { :not_at_warmest_known(edge) } else { :unknown }
 }
 
 fn Stove.burns_at(self, kpa: F64) -> Bool { kpa >= @min_kpa }

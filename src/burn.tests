@@ -35,9 +35,16 @@ test "a canister that was kept warm cooks where a cold one can't" {
 }
 
 test "butane lights a few degrees above its boiling point, and an empty canister never does" {
-  expect sample_gear.lights_down_to_c(full(summer), 0) == 4
-  expect sample_gear.lights_down_to_c(full(summer), 3000) == -4
-  expect sample_gear.lights_down_to_c(Canister { kind: summer, gas: blend(0.0, 0.0) }, 0) is none
+  expect sample_gear.lighting(full(summer), 0) == :down_to(4)
+  expect sample_gear.lighting(full(summer), 3000) == :down_to(-4)
+  expect sample_gear.lighting(Canister { kind: summer, gas: blend(0.0, 0.0) }, 0) == :empty
+}
+
+test "nothing is known of a blend whose fuels have no temperature in common" {
+  var gear = copy sample_gear
+  gear.fuels[0].vapor_pressure_c_kpa = [(-50.0, 70.6), (-20.0, 244.5)]
+  gear.fuels[1].vapor_pressure_c_kpa = [(0.0, 103.2), (20.0, 207.7)]
+  expect gear.lighting(full(winter), 0) == :unknown
 }
 
 test "a meal whose gas would round to nothing still ends" {

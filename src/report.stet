@@ -1,6 +1,6 @@
 // Writes a forecast out for the hiker.
 import unicode { Align }
-import ./burn { Burn, Gear, State }
+import ./burn { Burn, Gear, Lighting, State }
 import ./forecast { Forecast, LegForecast }
 import ./gas { Gas, to_grams }
 import ./meal { Meal }
@@ -166,18 +166,26 @@ fn progress(burn: Burn, meal: Meal) -> Text {
   "after {minutes(end.seconds)}, with {heat_percent(end, meal)}% of the heat delivered"
 }
 
+fn describe_lighting(lighting: Lighting) -> Text {
+  match lighting {
+    :down_to(celsius) => "lights down to {celsius} °C"
+    :at_coldest_known(celsius) => "lights at {celsius} °C, where the data ends"
+    :not_at_warmest_known(celsius) => "won't light at {celsius} °C, where the data ends"
+    :unknown => "the data doesn't show whether it lights"
+    :empty => "won't light"
+  }
+}
+
 fn describe_end(gear: Gear, leg: Leg, pack: Pack) -> Text {
   var rows = List<List<Text>>(), text = ""
   for i, slot in pack.slots {
     if slot.status is :left_behind { continue }
     gas = slot.canister.gas
-    lights = gear.lights_down_to_c(slot.canister, leg.end_altitude_m)
-      .map(celsius => "lights down to {celsius} °C")
     rows.push([
       label(gear, pack, i),
       grams(gas.total()),
       describe_blend(gear, gas),
-      lights else "won't light",
+      describe_lighting(gear.lighting(slot.canister, leg.end_altitude_m)),
     ])
   }
 
