@@ -43,6 +43,8 @@ Start from a copy of [examples/high-route.json](examples/high-route.json), whose
 
 It's for an upright steel canister, which gives off vapor. The blend's pressure follows Raoult's law, and the flow goes as the square root of that pressure, up to the stove's full rate. Evaporation cools the canister, and the air and the flame warm it. Altitude sets the air's pressure and water's boiling point.
 
+Each meal starts with a canister that's back at the air's temperature, unless you give `canister_c`. So enter pots that you heat back to back as one meal, or the forecast will be too hopeful.
+
 It leaves out wind, the extra heat that a pot loses over a slow flame, and the last gram or so of vapor that a canister never gives up. It hasn't been compared with a real stove. The plan spends weak gas first, so some meals will be close calls: for a margin, raise `min_kpa` and lower `efficiency_percent`.
 
 The plan aims to cook the most meals, and then to carry the least weight. The search doesn't try everything, so a better plan may exist. If its lightest plan would use up your own canisters before meals that no shop's gas can cook, it saves them for those meals alone. Six months of meals take a few seconds.
