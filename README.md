@@ -23,6 +23,10 @@ The plan begins:
       Day 3, breakfast, isn't cooked
         #1 valley-230 has 91.3 g of gas, but too little pressure to light
 
+If a meal takes its canister above 50 °C, or starts with it that hot, the meal still counts as cooked, but you're warned:
+
+      Day 1, dinner, overheats #1 winter-110, to 59 °C
+
 It exits with 0 if every meal is cooked, 1 if any isn't, 2 for bad input and 3 if output was lost.
 
 ## The trip file

@@ -5,6 +5,7 @@ import ./gas { Gas, Vapor, to_grams }
 import ./meal { Altitude, Meal, air_kpa }
 
 const steel_j_g_k = 0.47
+const max_safe_c = 50.0
 
 pub type BurnRate = F64 where 0.01 <= it <= 100.0
 pub type Efficiency = F64 where 1.0 <= it <= 100.0
@@ -40,6 +41,25 @@ pub type Ending = ready | low_pressure | out_of_gas | outside_data
 pub data Burn { readings: List<Reading>, ending: Ending }
 
 pub fn Burn.last(self) -> read Reading { @readings[@readings.size - 1] }
+
+// Returns the canister's highest temperature, if that's too hot.
+pub fn Burn.overheats_to(self) -> F64? {
+  // No moment above 50 °C goes unreported, or is hotter than what's reported.
+  claim every reading in @readings {
+    if reading.state.canister_c > 50.0 { result is some(peak) and peak >= reading.state.canister_c }
+  }
+
+  claim if result is some(peak) {
+    peak > 50.0 and any reading in @readings { reading.state.canister_c == peak }
+  }
+
+  var hottest: F64? = none
+  for reading in @readings {
+    if reading.state.canister_c > (hottest else max_safe_c) { hottest = reading.state.canister_c }
+  }
+
+  hottest
+}
 
 // Says that there's gas, and that `kpa` is the pressure of this reading's own blend and
 // temperature.

@@ -4,6 +4,7 @@ import ./samples { example }
 
 const example_report: [u8] = embed "../test/high-route.out"
 const example_steps: [u8] = embed "../test/high-route-day-6.out"
+const hikes = embed "../test/hikes/"
 
 fn with_tool(scene: fn()) { scenarios.run(main, autostart: false, scene) }
 
@@ -22,6 +23,43 @@ test "warming that canister cooks every meal, and exits with 0" with scenarios {
   with_tool(() => {
     result = run_on(example().replace(`"water_ml": 500}`, `"water_ml": 500, "canister_c": 15}`))
     expect result.exit_code == 0 and result.stdout.starts_with("This plan cooks 10 of 10 meals")
+  })
+}
+
+fn hike_file(name: Str) -> Text {
+  file = hikes.first_where(entry => entry.0 == name) else panic("the file is in test/hikes")
+  file.1.utf8_lossy()
+}
+
+test "each of the owner's hikes gets the report that was asked for" with scenarios {
+  (name, exit_code) = each(("hot-flame", 0), ("hot-start", 1))
+  with_tool(() => {
+    expect run_on(hike_file("{name}.json"))
+      == CommandResult { exit_code, stdout: hike_file("{name}.out") }
+  })
+}
+
+test "--steps has none of the plan's warnings" with scenarios {
+  (name, warning) = each(("hot-flame", "overheats"), ("hot-start", "overheats"))
+  with_tool(() => {
+    result = run_on(hike_file("{name}.json"), "--steps 1")
+    expect result.stderr == "" and not result.stdout.contains(warning)
+  })
+}
+
+test "a canister's heat is compared before it's rounded" with scenarios {
+  (celsius, shown) = each(("50.001", 50), ("50.5", 51))
+  with_tool(() => {
+    result = run_on(hike_file("hot-start.json").replace(": 51", ": {celsius}"))
+    expect result.stdout.contains("\n\n  Day 1, lunch, overheats #1 winter-110, to {shown} °C\n")
+  })
+}
+
+test "a burn that she's told not to try gets no warning of heat" with scenarios {
+  with_tool(() => {
+    result = run_on(hike_file("hot-flame.json").replace(": 700", ": 7000"))
+    expect result.stdout.contains("leaves the vapor pressure data at 90 °C")
+    expect not result.stdout.contains("overheats")
   })
 }
 

@@ -62,6 +62,7 @@ fn describe_leg(gear: Gear, leg: Leg, forecast: LegForecast) -> Text {
   sections = [
     "{days}, from {leg.stop?.name else "the start"}\n" + describe_start(gear, forecast),
     describe_meals(gear, leg, forecast),
+    describe_overheating(gear, leg, forecast),
     describe_misses(gear, leg, forecast),
     describe_end(gear, leg, forecast.end),
   ]
@@ -123,6 +124,18 @@ fn outcome_cells(gear: Gear, pack: Pack, outcome: Outcome) -> List<Text> {
     degrees(coldest.state.canister_c),
     "{whole(weakest.kpa)} kPa",
   ]
+}
+
+fn describe_overheating(gear: Gear, leg: Leg, forecast: LegForecast) -> Text {
+  var text = ""
+  for i, meal in leg.meals {
+    :cooked(attempt) = forecast.outcomes[i] else continue
+    peak_c = attempt.burn.overheats_to() else continue
+    canister = label(gear, forecast.start, attempt.slot)
+    text += "  Day {meal.day}, {meal.name}, overheats {canister}, to {degrees(peak_c)}\n"
+  }
+
+  text
 }
 
 fn describe_misses(gear: Gear, leg: Leg, forecast: LegForecast) -> Text {

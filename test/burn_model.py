@@ -32,6 +32,7 @@ class Burn:
     blend: list  # These are the grams of each fuel that are left.
     seconds: float
     coldest_c: float
+    hottest_c: float
     least_kpa: float
     heat_share: float
 
@@ -87,13 +88,13 @@ class Model:
         """Burns until the water is ready, the gas is gone or the pressure is below `min_kpa`."""
         needed_j = heat_needed_j(meal)
         state = [0, 0, meal.get("canister_c", meal["temperature_c"]), *blend]
-        coldest_c, least_kpa = math.inf, math.inf
+        coldest_c, hottest_c, least_kpa = math.inf, -math.inf, math.inf
         while True:
             seconds, pot_j, celsius, *blend = state
-            coldest_c = min(coldest_c, celsius)
+            coldest_c, hottest_c = min(coldest_c, celsius), max(hottest_c, celsius)
             least_kpa = min(least_kpa, self.kpa(blend, celsius, meal["altitude_m"]))
             if least_kpa < min_kpa or sum(blend) < 0.001 or pot_j > needed_j - 0.001:
-                return Burn(blend, seconds, coldest_c, least_kpa, pot_j / needed_j)
+                return Burn(blend, seconds, coldest_c, hottest_c, least_kpa, pot_j / needed_j)
 
             first = self.slopes(kind, meal, state)
             grams = min(0.1, sum(blend) / 20, (needed_j - pot_j) / first[1])

@@ -114,11 +114,15 @@ class Reader:
         if meals:
             self.take("Day +Meal +Air +Canister +Gas +Time +Chills to +Least pressure")
         burns = [self.read_meal(meal) for meal in meals]
+        warnings = {}
+        while row := self.take_if(r"(Day .*, overheats .*), to (\d+) °C"):
+            warnings[row[1]] = int(row[2])
         for meal, burn in zip(meals, burns):
             if burn:
-                self.follow_burn(meal, burn)
+                self.follow_burn(meal, burn, warnings)
             else:
                 self.read_miss(meal)
+        self.check(not warnings, f"no cooked meal accounts for {warnings}")
 
         self.read_end(days[-1], Counter(int(burn["number"]) for burn in burns if burn))
         slack_g = rounding_g * len(self.usable())
@@ -161,7 +165,7 @@ class Reader:
             r" +(?P<celsius>\S+) °C +(?P<kpa>\S+) kPa"
         )
 
-    def follow_burn(self, meal, burn):
+    def follow_burn(self, meal, burn, warnings):
         self.seen["cooked"] += 1
         canister = self.usable().get(int(burn["number"]))
         self.check(canister and canister.kind["name"] == burn["kind"], f"can't use {burn[0]}")
@@ -181,6 +185,15 @@ class Reader:
             f"the model has {expected} for {burn[0]}",
         )
         canister.blend = expected.blend
+
+        label = self.label(int(burn["number"]))
+        warned_c = warnings.pop(f"Day {meal['number']}, {meal['name']}, overheats {label}", None)
+        if warned_c is None:
+            self.check(expected.hottest_c <= 50 + model_c, f"no warning of heat for {burn[0]}")
+        else:
+            self.seen["overheats"] += 1
+            self.check(expected.hottest_c > 50 - model_c, f"a needless warning for {burn[0]}")
+            self.check(abs(warned_c - expected.hottest_c) <= 0.5 + model_c, "the peak is right")
 
     def model_burn(self, canister, meal, margin_kpa):
         min_kpa = self.trip["stove"]["min_kpa"] + margin_kpa

@@ -7,8 +7,8 @@ from collections import Counter
 from report_rules import check_trip, example
 
 
-def random_meal(rng):
-    meal = {"name": "tea"}
+def random_meal(rng, name):
+    meal = {"name": name}
     for field in rng.sample(["water_ml", "snow_to_melt_g", "snow_to_boil_g"], rng.randint(1, 2)):
         meal[field] = rng.randint(100, 900)
     ranges = {"water_c": (0, 60), "altitude_m": (0, 4000)}
@@ -39,7 +39,7 @@ def random_trip(rng):
     trip["days"] = []
     for number in range(rng.randint(1, 5)):
         day = {"altitude_m": rng.randint(-400, 4000), "temperature_c": rng.randint(-25, 25)}
-        day["meals"] = [random_meal(rng) for _ in range(rng.randint(0, 3))]
+        day["meals"] = [random_meal(rng, f"meal {i}") for i in range(rng.randint(0, 3))]
         if rng.random() < 0.35:
             sells = rng.sample(names, rng.randint(0, 2))
             day["resupply"] = {"name": f"Town {number}", "sells": sells}
@@ -47,13 +47,30 @@ def random_trip(rng):
     return trip
 
 
+def hot_trip(rng):
+    """Makes a trip whose stove heats the canister, and whose canisters may start out hot."""
+    trip = random_trip(rng)
+    kpa_at_100_c = {"propane": 4400, "isobutane": 1986, "butane": 1526}
+    for fuel in trip["fuels"]:
+        fuel["vapor_pressure_c_kpa"].append([100, kpa_at_100_c[fuel["name"]]])
+    trip["stove"]["heat_to_canister_percent"] = 1.5
+    for day in trip["days"]:
+        for meal in day["meals"]:
+            if rng.random() < 0.5:
+                meal["canister_c"] = rng.uniform(45, 55)
+    return trip
+
+
 seen = Counter()
 for seed in range(int(sys.argv[1]) if len(sys.argv) > 1 else 200):
     try:
         seen += check_trip(random_trip(random.Random(seed)))
+        if seed % 4 == 0:
+            seen += check_trip(hot_trip(random.Random(seed)))
     except AssertionError as error:
         sys.exit(f"seed {seed}: {error}")
 
 actions = ["buy", "keep", "leave", "reserve", "short", "cooked", "There's no canister to use"]
 reasons = ["too little pressure", "loses pressure", "is empty", "runs out", "some of the reserve"]
-assert all(seen[key] > 0 for key in actions + reasons), seen
+warnings = ["overheats"]
+assert all(seen[key] > 0 for key in actions + reasons + warnings), seen
