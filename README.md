@@ -23,6 +23,10 @@ The plan begins:
       Day 3, breakfast, isn't cooked
         #1 valley-230 has 91.3 g of gas, but too little pressure to light
 
+Once you've passed a shop, a missed meal also says what a full canister would do, for each kind that's been on sale:
+
+        A new winter-110 loses pressure at -24 °C after 6:18, with 17% of the heat delivered
+
 If a meal takes its canister above 50 °C, or starts with it that hot, the meal still counts as cooked, but you're warned:
 
       Day 1, dinner, overheats #1 winter-110, to 59 °C

@@ -1,6 +1,7 @@
 // Writes a forecast out for the hiker.
 import unicode { Align }
-import ./burn { Burn, Gear, Lighting, State }
+import ./burn { Burn, Gear, Lighting, State, simulate_burn }
+import ./canister { Canister }
 import ./forecast { Forecast, LegForecast }
 import ./gas { Gas, to_grams }
 import ./meal { Meal }
@@ -17,7 +18,7 @@ pub fn describe(trip: Trip, forecast: Forecast) -> Text {
   bought = forecast.legs.sum(leg => leg.bought().size)
   var text = "This plan cooks {cooked.with_commas()} of {meals.with_noun("meal", "meals")}, and buys {canisters(bought)}.\n"
   for i, leg in trip.legs {
-    text += "\n" + describe_leg(trip.gear, leg, forecast.legs[i])
+    text += "\n" + describe_leg(trip.gear, leg, forecast.legs[i], trip.kinds_sold_by(i))
   }
 
   text
@@ -52,7 +53,7 @@ fn indented_table(rows: [List<Text>], alignments: [Align], indent: Str) -> Text 
   unicode.format_table(rows, alignments).lines().map(line => "{indent}{line}\n").join("")
 }
 
-fn describe_leg(gear: Gear, leg: Leg, forecast: LegForecast) -> Text {
+fn describe_leg(gear: Gear, leg: Leg, forecast: LegForecast, kinds_sold: [Size]) -> Text {
   days = if leg.days == 1 {
     "Day {leg.first_day}"
   } else {
@@ -63,7 +64,7 @@ fn describe_leg(gear: Gear, leg: Leg, forecast: LegForecast) -> Text {
     "{days}, from {leg.stop?.name else "the start"}\n" + describe_start(gear, forecast),
     describe_meals(gear, leg, forecast),
     describe_overheating(gear, leg, forecast),
-    describe_misses(gear, leg, forecast),
+    describe_misses(gear, leg, forecast, kinds_sold),
     describe_end(gear, leg, forecast.end),
   ]
   sections.filter(section => not section.is_empty()).join("\n")
@@ -138,7 +139,7 @@ fn describe_overheating(gear: Gear, leg: Leg, forecast: LegForecast) -> Text {
   text
 }
 
-fn describe_misses(gear: Gear, leg: Leg, forecast: LegForecast) -> Text {
+fn describe_misses(gear: Gear, leg: Leg, forecast: LegForecast, kinds_sold: [Size]) -> Text {
   var text = ""
   for i, meal in leg.meals {
     :missed(attempts) = forecast.outcomes[i] else continue
@@ -147,15 +148,23 @@ fn describe_misses(gear: Gear, leg: Leg, forecast: LegForecast) -> Text {
     for attempt in attempts {
       text += "    {label(gear, forecast.start, attempt.slot)} {verdict(attempt, meal)}\n"
     }
+
+    for kind in kinds_sold {
+      burn = simulate_burn(gear, Canister { kind, gas: gear.kinds[kind].full }, meal)
+      text += "    A new {gear.kinds[kind].name} {describe_ending(burn, meal)}\n"
+    }
   }
 
   text
 }
 
 fn verdict(attempt: Attempt, meal: Meal) -> Text {
-  burn = attempt.burn
+  if attempt.needs_reserve { return "would have to burn some of the reserve" }
+  describe_ending(attempt.burn, meal)
+}
+
+fn describe_ending(burn: Burn, meal: Meal) -> Text {
   match burn.ending {
-    :ready if attempt.needs_reserve => "would have to burn some of the reserve"
     :ready => "has the water ready after {minutes(burn.last().state.seconds)}"
     :low_pressure if burn.readings.size == 1 =>
       "has {grams(burn.last().state.gas.total())} of gas, but too little pressure to light"

@@ -16,3 +16,15 @@ pub data Leg {
 }
 
 pub data Trip { gear: Gear, pack: Pack, legs: List<Leg> }
+
+// Returns each kind that's sold at the start of `leg` or of an earlier one, in the trip's order.
+pub fn Trip.kinds_sold_by(self, leg: Size) -> List<Size> {
+  var kinds = List<Size>()
+  for kind in 0..@gear.kinds.size {
+    if @legs[..leg + 1].any(passed => passed.stop is some(stop) and stop.sells.has(kind)) {
+      kinds.push(kind)
+    }
+  }
+
+  kinds
+}

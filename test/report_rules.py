@@ -51,7 +51,7 @@ class Reader:
         self.pack = {}
         self.last_number = 0
         self.seen = Counter()
-        self.has_passed_shop = False
+        self.sold = set()
         for entry in trip["pack"]:
             kind = self.kinds[entry["canister"]]
             grams, blend = kind["gas_g"], self.model.full(kind)
@@ -104,9 +104,9 @@ class Reader:
         self.take(f"{span}, from {stop['name'] if stop else 'the start'}")
 
         # She keeps the whole reserve from the first shop on, and until then all that she has of it.
-        self.has_passed_shop |= bool(stop and stop["sells"])
+        self.sold.update(stop["sells"] if stop else [])
         reserve_g = self.trip["reserve_g"]
-        floor_g = reserve_g if self.has_passed_shop else min(reserve_g, self.usable_g())
+        floor_g = reserve_g if self.sold else min(reserve_g, self.usable_g())
         self.read_start(stop)
 
         # A meal has the day's conditions, unless it gives its own.
@@ -209,6 +209,12 @@ class Reader:
             row = self.take(f"{self.label(number)} .*({reasons}).*")
             self.seen[row[1]] += 1
             self.check(self.is_true_reason(row[1], canister, meal), f"the model denies {row[0]}")
+        for name, kind in self.kinds.items():
+            if name in self.sold:
+                row = self.take(f"A new {name} .*(too little pressure|loses pressure|runs out).*")
+                self.seen["A new"] += 1
+                new = Canister(kind, kind["gas_g"], self.model.full(kind))
+                self.check(self.is_true_reason(row[1], new, meal), f"the model denies {row[0]}")
 
     def is_true_reason(self, reason, canister, meal):
         """A close call may go either way, so this burns with a little more and less to spare."""
