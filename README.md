@@ -27,6 +27,10 @@ Once you've passed a shop, a missed meal also says what a full canister would do
 
         A new winter-110 loses pressure at -24 °C after 6:18, with 17% of the heat delivered
 
+Your reserve lights for a meal if the canisters that would light there, as they are at the end of the leg, hold `reserve_g` between them. A spare doesn't count. If it wouldn't light, the leg ends by naming the first such meal:
+
+      The reserve wouldn't light for day 3, breakfast
+
 If a meal takes its canister above 50 °C, or starts with it that hot, the meal still counts as cooked, but you're warned:
 
       Day 1, dinner, overheats #1 winter-110, to 59 °C

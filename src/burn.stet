@@ -200,9 +200,22 @@ pub fn simulate_burn(gear: Gear, canister: Canister, meal: Meal) -> Burn {
 }
 
 // Says whether the canister gives a flame at this temperature, or returns none outside the data.
-fn Gear.lights_at(self, canister: Canister, altitude_m: Altitude, celsius: Int) -> Bool? {
-  vapor = try canister.gas.vapor(@fuels, F64(celsius))
+fn Gear.lights_at(self, canister: Canister, altitude_m: Altitude, celsius: F64) -> Bool? {
+  vapor = try canister.gas.vapor(@fuels, celsius)
   @stove.burns_at(vapor.kpa - air_kpa(altitude_m))
+}
+
+// Says whether the canister gives a flame at the start of the meal. The flame needn't last.
+pub fn Gear.lights_for(self, canister: Canister, meal: Meal) -> Bool {
+  @lights_at(canister, meal.altitude_m, meal.canister_c) == true
+}
+
+// A canister is said to light for a meal just when its burn there begins with a flame.
+pub proof fn lights_as_it_burns(burn: Burn, gear: Gear, canister: Canister, meal: Meal) {
+  require burn.lasts(gear, canister, meal) or burn.dies(gear, canister, meal)
+  claim if canister.gas.total() > 0 {
+    gear.lights_for(canister, meal) == (burn.readings.first() is some(lit) and lit.has_flame(gear))
+  }
 }
 
 // What the data says of the lowest whole temperature at which a canister gives a flame.
@@ -216,10 +229,10 @@ pub type Lighting =
 pub fn Gear.lighting(self, canister: Canister, altitude_m: Altitude) -> Lighting {
   // A limit is only given if the data shows that there's no flame a degree below it.
   claim match result {
-    :down_to(limit) => @lights_at(canister, altitude_m, limit) == true
-      and @lights_at(canister, altitude_m, limit - 1) == false
-    :at_coldest_known(edge) => @lights_at(canister, altitude_m, edge) == true
-    :not_at_warmest_known(edge) => @lights_at(canister, altitude_m, edge) == false
+    :down_to(limit) => @lights_at(canister, altitude_m, F64(limit)) == true
+      and @lights_at(canister, altitude_m, F64(limit - 1)) == false
+    :at_coldest_known(edge) => @lights_at(canister, altitude_m, F64(edge)) == true
+    :not_at_warmest_known(edge) => @lights_at(canister, altitude_m, F64(edge)) == false
     :unknown | :empty => true
   }
 
@@ -229,9 +242,9 @@ pub fn Gear.lighting(self, canister: Canister, altitude_m: Altitude) -> Lighting
   if canister.gas.total() == 0 { return :empty }
   var too_cold: Int? = none
   for celsius in -100..=100 {
-    invariant if too_cold is some(known) { @lights_at(canister, altitude_m, known) == false }
+    invariant if too_cold is some(known) { @lights_at(canister, altitude_m, F64(known)) == false }
 
-    lights = @lights_at(canister, altitude_m, celsius) else continue
+    lights = @lights_at(canister, altitude_m, F64(celsius)) else continue
     if lights {
       return if too_cold == celsius - 1 { :down_to(celsius) } else { :at_coldest_known(celsius) }
     }

@@ -32,8 +32,14 @@ fn hike_file(name: Str) -> Text {
 }
 
 test "each of the owner's hikes gets the report that was asked for" with scenarios {
-  (name, exit_code) =
-    each(("hot-flame", 0), ("hot-start", 1), ("nothing-on-sale-cooks", 1), ("three-shops", 1))
+  (name, exit_code) = each(
+    ("hot-flame", 0),
+    ("hot-start", 1),
+    ("nothing-on-sale-cooks", 1),
+    ("three-shops", 1),
+    ("unlit-reserve", 0),
+    ("short-reserve", 1),
+  )
   with_tool(() => {
     expect run_on(hike_file("{name}.json"))
       == CommandResult { exit_code, stdout: hike_file("{name}.out") }
@@ -41,8 +47,12 @@ test "each of the owner's hikes gets the report that was asked for" with scenari
 }
 
 test "--steps has none of the plan's warnings" with scenarios {
-  (name, warning) =
-    each(("hot-flame", "overheats"), ("hot-start", "overheats"), ("nothing-on-sale-cooks", "A new"))
+  (name, warning) = each(
+    ("hot-flame", "overheats"),
+    ("hot-start", "overheats"),
+    ("nothing-on-sale-cooks", "A new"),
+    ("unlit-reserve", "reserve"),
+  )
   with_tool(() => {
     result = run_on(hike_file("{name}.json"), "--steps 1")
     expect result.stderr == "" and not result.stdout.contains(warning)

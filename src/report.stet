@@ -6,6 +6,7 @@ import ./forecast { Forecast, LegForecast }
 import ./gas { Gas, to_grams }
 import ./meal { Meal }
 import ./pack { Attempt, Outcome, Pack }
+import ./reserve { reserve_state }
 import ./trip { Leg, Trip }
 
 const readings_shown = 10
@@ -216,13 +217,24 @@ fn describe_end(gear: Gear, leg: Leg, pack: Pack) -> Text {
     text += indented_table(rows, [:left, :right], "    ")
   }
 
-  if pack.usable_gas() < pack.reserve {
-    text += "  The pack is {grams(pack.reserve - pack.usable_gas())} short of the reserve\n"
-  } else if pack.reserve > 0 {
-    text += "    Of that, {grams(pack.reserve)} is the reserve\n"
+  text + describe_reserve(gear, leg, pack)
+}
+
+fn describe_reserve(gear: Gear, leg: Leg, pack: Pack) -> Text {
+  amount: Text = if pack.reserve > 0 {
+    "    Of that, {grams(pack.reserve)} is the reserve\n"
+  } else {
+    ""
   }
 
-  text
+  match reserve_state(gear, pack, leg.meals) {
+    :lights => amount
+    :unlit_for(first) => {
+      meal = leg.meals[first]
+      amount + "  The reserve wouldn't light for day {meal.day}, {meal.name}\n"
+    }
+    :short_by(micrograms) => "  The pack is {grams(micrograms)} short of the reserve\n"
+  }
 }
 
 // Shows each burn of one day as it goes. For a meal that's missed, it shows each canister's

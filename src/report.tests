@@ -31,7 +31,8 @@ fn cold_trip(slots: List<Slot>, reserve: Int) -> (Trip, Forecast) {
 
 test "a pack that holds just the reserve isn't short of it" {
   (trip, forecast) = cold_trip([usable(summer)], 100_000_000)
-  expect describe(trip, forecast).ends_with("Of that, 100.0 g is the reserve\n")
+  expect describe(trip, forecast)
+    .ends_with("Of that, 100.0 g is the reserve\n  The reserve wouldn't light for day 1, tea\n")
 }
 
 test "the end of the data isn't given as the temperature at which a canister stops lighting" {

@@ -16,6 +16,7 @@ Days 1-3, from the start
   Left at the end, at 1,500 m
     #1 valley-230  91.3 g  2% propane, 98% butane  lights down to -3 °C
     Of that, 20.0 g is the reserve
+  The reserve wouldn't light for day 3, breakfast
 
 Days 4-6, from Larch Village
   Carry 2 canisters, weighing 420 g

@@ -134,6 +134,25 @@ class Reader:
         elif reserve_g > 0:
             self.take(f"Of that, {reserve_g:.1f} g is the reserve")
             self.check(self.usable_g() >= reserve_g - slack_g, "a shortfall is reported")
+            self.read_unlit(meals)
+
+    def read_unlit(self, meals):
+        for meal in meals:
+            if self.take_if(f"The reserve wouldn't light for day {meal['number']}, {meal['name']}"):
+                self.seen["wouldn't light"] += 1
+                self.check(not self.reserve_lights(meal, model_kpa), "the reserve would light")
+                return
+            self.check(self.reserve_lights(meal, -model_kpa), f"no word of the reserve for {meal}")
+
+    def reserve_lights(self, meal, margin_kpa):
+        celsius = meal.get("canister_c", meal["temperature_c"])
+        min_kpa = self.trip["stove"]["min_kpa"] + margin_kpa
+        grams = sum(
+            sum(each.blend)
+            for each in self.usable().values()
+            if self.model.kpa(each.blend, celsius, meal["altitude_m"]) >= min_kpa
+        )
+        return grams >= self.trip["reserve_g"] + (model_g if margin_kpa > 0 else -model_g)
 
     def read_start(self, stop):
         carry = self.take(r"Carry (\d+) canisters?, weighing (\S+) g")
