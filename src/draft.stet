@@ -28,6 +28,7 @@ pub data Draft {
   held: List<Frozen<Held>>,
   retired: Frozen<List<Frozen<Held>>>,  // No later meal will use these.
   missed: Int = 0,
+  unlit: Int = 0,  // This counts the meals for which the reserve was meant to light, and doesn't.
   gram_days: Int = 0,
   purchases: Int = 0,
 }
@@ -84,9 +85,11 @@ pub fn Draft.has_booking(self, meal: MealId) -> Bool {
   @held.any(held => held.booked.first() == meal)
 }
 
-pub fn Draft.gas_carried_on(self, leg: Size) -> Int {
-  @held.sum(held => if held.is_carried_on(leg) { held.canister.gas.total() } else { 0 })
+pub fn Draft.gas_where(self, counts: fn(Held) -> Bool) -> Int {
+  @held.sum(held => if counts(held.value) { held.canister.gas.total() } else { 0 })
 }
+
+pub fn Draft.gas_carried_on(self, leg: Size) -> Int { @gas_where(held => held.is_carried_on(leg)) }
 
 // Returns the kind and the rough level of each canister that's carried on `leg`.
 pub fn Draft.load_on(self, leg: Size) -> List<(Size, Int)> {

@@ -2,6 +2,7 @@
 // here trusts the planner.
 import ./burn { Gear }
 import ./pack { Outcome, Pack, Slot }
+import ./reserve { reserve_lights }
 import ./trip { Leg, Trip }
 
 pub data LegPlan {
@@ -19,6 +20,16 @@ pub fn LegForecast.bought(self) -> [Slot] { @start.slots[@arrival.slots.size..] 
 
 pub fn Forecast.missed_meals(self) -> Int {
   @legs.sum(leg => leg.outcomes.count(outcome => outcome is :missed(_)))
+}
+
+// Counts the meals for which the reserve wouldn't light.
+pub fn Forecast.unlit_meals(self, trip: Trip) -> Int {
+  var count = 0
+  for i, leg in @legs {
+    count += trip.legs[i].meals.count(meal => not reserve_lights(trip.gear, leg.end, meal))
+  }
+
+  count
 }
 
 // Says that each canister that `after` has gained is a full one, of a kind that's sold at the stop.

@@ -39,6 +39,8 @@ test "each of the owner's hikes gets the report that was asked for" with scenari
     ("three-shops", 1),
     ("unlit-reserve", 0),
     ("short-reserve", 1),
+    ("cold-reserve", 0),
+    ("warm-reserve", 0),
   )
   with_tool(() => {
     expect run_on(hike_file("{name}.json"))

@@ -1,12 +1,14 @@
-// Searches for the plan that cooks the most meals, then carries the least, then buys the fewest
-// canisters. It's a beam search: each meal branches every draft, and the most promising are kept.
+// Searches for the plan that cooks the most meals, then has a reserve that lights for the most,
+// then carries the least, then buys the fewest canisters. It's a beam search: each meal branches
+// every draft, and the most promising are kept.
 import parallel
 import ./burn { Gear, simulate_burn }
 import ./canister { Canister }
 import ./draft { Draft, Held, MealId, offers }
-import ./forecast { LegPlan }
+import ./forecast { LegPlan, follow }
 import ./gas { Gas, to_grams }
 import ./meal { Meal }
+import ./reserve { reserve_lights }
 import ./trip { Trip }
 
 const beam_width = 256
@@ -15,38 +17,103 @@ const beam_width = 256
 // canisters can't crowd out all the others.
 const drafts_per_load = 2
 
+type Aim = any_reserve | reserve_that_lights
+
 // What the search needs to know on one leg.
 type Stage {
   trip: read Trip,
   leg: Size,
   offers: List<Held>,
   has_passed_shop: Bool,
+  goals: LightingGoals,
   volatilities: [F64],
   width: Int,
 }
 
-fn Stage.new(trip: Trip, leg: Size, volatilities: [F64], width: Int) -> Stage {
+// The meals of a leg for which the reserve is meant to light, by where that gas can come from.
+data LightingGoals { from_shop: List<Meal> = [], from_pack: List<Meal> = [] }
+
+fn Stage.new(trip: Trip, leg: Size, aim: Aim, volatilities: [F64], width: Int) -> Stage {
   on_sale = offers(trip, leg)
-  Stage { trip, leg, has_passed_shop: not on_sale.is_empty(), offers: on_sale, volatilities, width }
+  goals = match aim {
+    :any_reserve => LightingGoals {}
+    :reserve_that_lights => lighting_goals(trip, leg)
+  }
+
+  Stage {
+    trip,
+    leg,
+    has_passed_shop: not on_sale.is_empty(),
+    offers: on_sale,
+    goals,
+    volatilities,
+    width,
+  }
 }
 
-pub fn plan(trip: Trip) -> List<LegPlan> { search(trip, beam_width).to_plans(trip) }
+// Burning only weakens a canister, so this leaves out a meal that's too cold both for the shops'
+// gas and for the pack that she starts with.
+fn lighting_goals(trip: Trip, leg: Size) -> LightingGoals {
+  on_sale = offers(trip, leg)
+  var goals = LightingGoals {}
+  for meal in trip.legs[leg].meals {
+    if on_sale.any(offer => trip.gear.lights_for(offer.canister, meal)) {
+      goals.from_shop.push(meal)
+    } else if reserve_lights(trip.gear, trip.pack, meal) {
+      goals.from_pack.push(meal)
+    }
+  }
+
+  goals
+}
+
+pub fn plan(trip: Trip) -> List<LegPlan> { best_draft(trip, beam_width).to_plans(trip) }
+
+// Aiming for a reserve that lights could crowd out a draft that goes on to cook more. So the first
+// search pays it no heed, and any second one has to do better than that.
+fn best_draft(trip: Trip, width: Int) -> Draft {
+  // She never goes without a meal just so that her reserve will light.
+  claim follow(trip, result.to_plans(trip)).missed_meals()
+    <= follow(trip, search(trip, :any_reserve, width).to_plans(trip)).missed_meals()
+
+  first = search(trip, :any_reserve, width)
+  if meets_lighting_goals(trip, first) { return first }
+  second = search(trip, :reserve_that_lights, width)
+  if rank(trip, second) < rank(trip, first) { second } else { first }
+}
+
+fn meets_lighting_goals(trip: Trip, draft: Draft) -> Bool {
+  for i, leg in follow(trip, draft.to_plans(trip)).legs {
+    goals = lighting_goals(trip, i)
+    for meal in goals.from_shop + goals.from_pack {
+      if not reserve_lights(trip.gear, leg.end, meal) { return false }
+    }
+  }
+
+  true
+}
+
+// The better of two finished drafts has the lower rank.
+fn rank(trip: Trip, draft: Draft) -> (Int, Int, Int, Int) {
+  forecast = follow(trip, draft.to_plans(trip))
+  (forecast.missed_meals(), forecast.unlit_meals(trip), draft.gram_days, draft.purchases)
+}
 
 // A search that favors light drafts can use up her own canisters long before the meals that nothing
 // else can cook. If that costs a meal, this searches again with them booked for those meals.
-fn search(trip: Trip, width: Int) -> Draft {
-  lightest = complete(trip, Draft(trip), width)
+fn search(trip: Trip, aim: Aim, width: Int) -> Draft {
+  lightest = complete(trip, Draft(trip), aim, width)
   if lightest.missed == 0 { return lightest }
   rationed = ration(trip)
   if lightest.missed <= rationed.missed { return lightest }
-  complete(trip, Draft.booked_as(trip, rationed), width)
+  complete(trip, Draft.booked_as(trip, rationed), aim, width)
 }
 
-fn complete(trip: Trip, take start: Draft, width: Int) -> Draft {
+fn complete(trip: Trip, take start: Draft, aim: Aim, width: Int) -> Draft {
   volatilities = coldest_pressures(trip)
   var drafts: List<Draft> = [start]
   for leg in 0..trip.legs.size {
-    stage = Stage(trip, leg, volatilities, width)
+    stage = Stage(trip, leg, aim, volatilities, width)
     for edit draft in drafts { draft.retire_where(held => stage.is_spent(held)) }
     for meal in 0..trip.legs[leg].meals.size { drafts = stage.serve(drafts, meal) }
     drafts = stage.cover_reserve(drafts)
@@ -64,7 +131,7 @@ fn ration(trip: Trip) -> Draft {
   volatilities = coldest_pressures(trip)
   var drafts: List<Draft> = [start]
   for leg in 0..trip.legs.size {
-    var stage = Stage(trip, leg, volatilities, beam_width)
+    var stage = Stage(trip, leg, :any_reserve, volatilities, beam_width)
     on_sale = replace(edit stage.offers, [])
     for i, meal in trip.legs[leg].meals {
       if on_sale.all(offer => gas_after(trip.gear, offer.canister, meal) is none) {
@@ -174,17 +241,49 @@ fn Stage.for_each_choice(
   }
 }
 
-// Adds canisters to each draft until it ends the leg with the reserve, or there are none to add.
+fn Stage.lights_for(self, held: Held, meal: Meal) -> Bool {
+  @trip.gear.lights_for(held.canister, meal)
+}
+
+// Says whether the reserve would light for the meal, if the draft carried all that it holds.
+fn Stage.holds_reserve_for(self, draft: Draft, meal: Meal) -> Bool {
+  draft.gas_where(held => @lights_for(held, meal)) >= @trip.pack.reserve
+}
+
+// Counts the goals that the draft no longer has the gas to meet.
+fn Stage.lost_goals(self, draft: Draft) -> Int {
+  @goals.from_pack.count(meal => not @holds_reserve_for(draft, meal))
+}
+
+fn Stage.carries_reserve_for(self, draft: Draft, meal: Meal) -> Bool {
+  draft.gas_where(held => held.is_carried_on(@leg) and @lights_for(held, meal))
+    >= @trip.pack.reserve
+}
+
+// Returns a meal for which the reserve doesn't light, but would with more canisters.
+fn Stage.open_goal(self, draft: Draft) -> read Meal? {
+  @goals.from_shop.first_where(meal => not @carries_reserve_for(draft, meal))
+    else @goals.from_pack.first_where(
+      meal => not @carries_reserve_for(draft, meal) and @holds_reserve_for(draft, meal)
+    )
+}
+
+// Adds canisters to each draft until it ends the leg with the reserve, and that lights for as many
+// of the goals as it can, or until there are none to add.
 fn Stage.cover_reserve(self, take drafts: List<Draft>) -> List<Draft> {
+  for edit draft in drafts { draft.unlit += @lost_goals(draft) }
+
   var finished = List<Draft>()
   while not drafts.is_empty() {
     var branches = List<Draft>()
     for draft in drafts {
       count_before = branches.size
-      if draft.gas_carried_on(@leg) < @trip.pack.reserve {
+      goal = @open_goal(draft)
+      if goal is not none or draft.gas_carried_on(@leg) < @trip.pack.reserve {
         @for_each_choice(
           draft,
-          held => not held.is_carried_on(@leg),
+          held => not held.is_carried_on(@leg)
+            and (goal.map(meal => @lights_for(held, meal)) else true),
           (take branch, _) => branches.push(branch),
         )
       }
@@ -241,7 +340,9 @@ fn Stage.most_promising(self, take drafts: List<Draft>, meals_to_come: [Meal]) -
     ranking.push(Ranked { draft, gram_days, strength })
   }
 
-  ranking.sort_by(row => (row.draft.missed, row.gram_days, row.draft.purchases, -row.strength))
+  ranking.sort_by(
+    row => (row.draft.missed, row.draft.unlit, row.gram_days, row.draft.purchases, -row.strength)
+  )
 
   var varied = List<Draft>(), similar = List<Draft>()
   var strengths_by_load = Map<List<(Size, Int)>, List<F64>>()

@@ -68,8 +68,29 @@ test "an empty canister isn't carried on toward a reserve that's short" {
   expect forecast_for(trip).legs[0].start.slots[0].status == :left_behind
 }
 
-// Returns the meals that are missed and the gram-days that are carried.
-fn score(trip: Trip, forecast: Forecast) -> (Int, Int) {
+test "a reserve that lights is bought at an earlier shop, even for a meal that isn't cooked" {
+  legs = [leg_with([winter, summer], []), leg_with([summer], [tea(20_000.0, -10.0)])]
+  trip = trip_with([], 150, legs)
+  forecast = forecast_for(trip)
+  expect kinds_bought(forecast) == [[winter, winter], []]
+  expect forecast.missed_meals() == 1 and forecast.unlit_meals(trip) == 0
+}
+
+test "a meal that's too cold for any gas doesn't stop the reserve from lighting for the rest" {
+  meals = [tea(500.0, -45.0), tea(500.0, -10.0)]
+  trip = trip_with([], 100, [leg_with([winter, summer], meals)])
+  forecast = forecast_for(trip)
+  expect kinds_bought(forecast) == [[winter, winter]] and forecast.unlit_meals(trip) == 1
+}
+
+test "a meal is cooked even if that leaves a reserve that won't light" {
+  trip = trip_with([winter, summer], 100, [leg_with(none, [tea(500.0, -10.0)])])
+  forecast = forecast_for(trip)
+  expect forecast.missed_meals() == 0 and forecast.unlit_meals(trip) == 1
+}
+
+// Returns the meals that are missed, those for which the reserve wouldn't light, and the gram-days.
+fn score(trip: Trip, forecast: Forecast) -> (Int, Int, Int) {
   var gram_days = 0
   for i, leg in forecast.legs {
     for slot in leg.start.slots {
@@ -79,7 +100,7 @@ fn score(trip: Trip, forecast: Forecast) -> (Int, Int) {
     }
   }
 
-  (forecast.missed_meals(), gram_days)
+  (forecast.missed_meals(), forecast.unlit_meals(trip), gram_days)
 }
 
 fn random_trip(seed: u64, leg_count: Int, meal_count: Int) -> Trip {
@@ -104,7 +125,8 @@ fn random_trip(seed: u64, leg_count: Int, meal_count: Int) -> Trip {
 fn expect_borne_out(trip: Trip, draft: Draft) {
   plans = draft.to_plans(trip)
   forecast = follow(trip, plans)
-  expect score(trip, forecast) == (draft.missed, draft.gram_days)
+  (missed, _, gram_days) = score(trip, forecast)
+  expect (missed, gram_days) == (draft.missed, draft.gram_days)
   for i, leg in forecast.legs {
     expect plans[i].suggestions == leg.outcomes.map(outcome => if outcome is :cooked(chosen) {
       some(chosen.slot)
@@ -116,7 +138,7 @@ fn expect_borne_out(trip: Trip, draft: Draft) {
 
 test "the forecast bears out what the planner expected" (seed: u64) {
   trip = random_trip(seed, 3, 4)
-  expect_borne_out(trip, search(trip, 6))
+  expect_borne_out(trip, best_draft(trip, 6))
 }
 
 test "it also does with a spare or a low canister, and a stop that sells nothing" {
@@ -130,18 +152,22 @@ test "it also does with a spare or a low canister, and a stop that sells nothing
   meals = [tea(500.0, 20.0), tea(500.0, -5.0)]
   legs = [leg_with(none, meals), leg_with([], meals), leg_with([summer], meals)]
   trip = Trip { gear: sample_gear, pack, legs }
-  expect_borne_out(trip, search(trip, 6))
+  expect_borne_out(trip, best_draft(trip, 6))
 }
 
 test "even the narrowest search buys the reserve, and any meal that can be bought" (seed: u64) {
   trip = random_trip(seed, 3, 4)
   var sold = List<Size>()
-  for i, leg in follow(trip, search(trip, 1).to_plans(trip)).legs {
+  for i, leg in follow(trip, best_draft(trip, 1).to_plans(trip)).legs {
     if trip.legs[i].stop is some(stop) { sold.extend(stop.sells) }
     expect sold.is_empty() or leg.end.usable_gas() >= trip.pack.reserve
     for j, meal in trip.legs[i].meals {
       if sold.any(kind => simulate_burn(sample_gear, full(kind), meal).ending is :ready) {
         expect leg.outcomes[j] is :cooked(_)
+      }
+
+      if sold.any(kind => sample_gear.lights_for(full(kind), meal)) {
+        expect reserve_lights(sample_gear, leg.end, meal)
       }
     }
   }
@@ -201,14 +227,14 @@ fn pack_meals(trip: Trip) -> List<PackMeal> {
 test "no meal is lost to save weight, however narrow the search is" (seed: u64) {
   trip = trip_with_warm_spells(seed)
   packed = trip.pack.slots.map(slot => slot.canister)
-  forecast = follow(trip, search(trip, 2).to_plans(trip))
+  forecast = follow(trip, best_draft(trip, 2).to_plans(trip))
   expect forecast.missed_meals() <= fewest_missed(packed, pack_meals(trip))
 }
 
 test "with her canisters booked, it misses no more than the ration, and is borne out" (seed: u64) {
   trip = trip_with_warm_spells(seed)
   rationed = ration(trip)
-  draft = complete(trip, Draft.booked_as(trip, rationed), 2)
+  draft = complete(trip, Draft.booked_as(trip, rationed), each(Aim.all), 2)
   expect draft.missed <= rationed.missed
   expect_borne_out(trip, draft)
 }
@@ -219,9 +245,9 @@ fn sequences(base: Int, length: Int) -> List<List<Size>> {
 }
 
 // Tries every plan for a trip of one leg that leaves nothing behind.
-fn best_score(trip: Trip, max_purchases: Int) -> (Int, Int) {
+fn best_score(trip: Trip, max_purchases: Int) -> (Int, Int, Int) {
   leg = trip.legs[0]
-  var scores = List<(Int, Int)>()
+  var scores = List<(Int, Int, Int)>()
   for count in 0..=max_purchases {
     for buy in sequences(leg.stop?.sells.size else 0, count).filter(picks => picks.is_sorted()) {
       for slots in sequences(trip.pack.slots.size + count, leg.meals.size) {
