@@ -21,6 +21,7 @@ pub data Held {
   next_leg: Size,  // This is the first leg that it hasn't been carried on.
   meals: List<MealId> = [],
   booked: List<MealId> = [],  // It's saved for these meals, and cooks no other until they're done.
+  free_from_leg: Size = 0,    // Before this leg, what those meals leave is saved for the reserve.
 }
 
 // Drafts branch often, so they share their canisters.
@@ -34,6 +35,9 @@ pub data Draft {
 }
 
 pub fn Held.is_carried_on(self, leg: Size) -> Bool { @next_leg > leg }
+
+// Says whether it may cook a meal that it isn't booked for.
+pub fn Held.is_free_on(self, leg: Size) -> Bool { @booked.is_empty() and leg >= @free_from_leg }
 
 // Returns the gram-days that it would add to carry this to the end of `leg`.
 pub fn Held.cost_to_carry(self, trip: Trip, leg: Size) -> Int {
@@ -71,11 +75,14 @@ pub fn Draft.new(trip: Trip) -> Draft {
   draft
 }
 
-// Returns a new draft in which each of her canisters is booked for what it cooks in `rationed`.
+// Returns a new draft in which each of her canisters is booked for what it does in `rationed`.
 pub fn Draft.booked_as(trip: Trip, rationed: Draft) -> Draft {
   var draft = Draft(trip)
   for index, held in rationed.held {
-    draft.held[index].edit_value(packed => packed.booked = held.meals)
+    draft.held[index].edit_value(packed => {
+      packed.booked = held.meals
+      packed.free_from_leg = held.free_from_leg
+    })
   }
 
   draft

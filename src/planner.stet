@@ -100,12 +100,13 @@ fn rank(trip: Trip, draft: Draft) -> (Int, Int, Int, Int) {
 }
 
 // A search that favors light drafts can use up her own canisters long before the meals that nothing
-// else can cook. If that costs a meal, this searches again with them booked for those meals.
+// else can cook, or light for. If that costs a meal or a goal, this searches again with them booked
+// for those meals.
 fn search(trip: Trip, aim: Aim, width: Int) -> Draft {
   lightest = complete(trip, Draft(trip), aim, width)
-  if lightest.missed == 0 { return lightest }
-  rationed = ration(trip)
-  if lightest.missed <= rationed.missed { return lightest }
+  if lightest.missed == 0 and lightest.unlit == 0 { return lightest }
+  rationed = ration(trip, aim)
+  if (lightest.missed, lightest.unlit) <= (rationed.missed, rationed.unlit) { return lightest }
   complete(trip, Draft.booked_as(trip, rationed), aim, width)
 }
 
@@ -124,20 +125,22 @@ fn complete(trip: Trip, take start: Draft, aim: Aim, width: Int) -> Draft {
 
 // Shares her own canisters among just the meals that no new one can cook. They're all carried to
 // the end, so that weight plays no part.
-fn ration(trip: Trip) -> Draft {
+fn ration(trip: Trip, aim: Aim) -> Draft {
   var start = Draft(trip)
   for index in 0..start.held.size { start.carry(trip, trip.legs.size - 1, index) }
 
   volatilities = coldest_pressures(trip)
   var drafts: List<Draft> = [start]
   for leg in 0..trip.legs.size {
-    var stage = Stage(trip, leg, :any_reserve, volatilities, beam_width)
+    var stage = Stage(trip, leg, aim, volatilities, beam_width)
     on_sale = replace(edit stage.offers, [])
     for i, meal in trip.legs[leg].meals {
       if on_sale.all(offer => gas_after(trip.gear, offer.canister, meal) is none) {
         drafts = stage.serve(drafts, i)
       }
     }
+
+    for edit draft in drafts { stage.save_reserve(edit draft) }
   }
 
   drafts[0]
@@ -160,7 +163,7 @@ fn gas_after(gear: Gear, canister: Canister, meal: Meal) -> Gas? {
 
 // A canister is of no more use if it's empty, or if a new one like it would be less to carry.
 fn Stage.is_spent(self, held: Held) -> Bool {
-  if not held.booked.is_empty() { return false }
+  if not held.is_free_on(@leg) { return false }
   held.canister.gas.total() == 0 or @offers.any(offer => {
     offer.canister.kind == held.canister.kind
       and offer.cost_to_carry(@trip, @leg) < held.cost_to_carry(@trip, @leg)
@@ -179,7 +182,7 @@ fn Stage.serve(self, drafts: [Draft], meal: Size) -> List<Draft> {
     @for_each_choice(
       draft,
       held => {
-        (if is_booked { held.booked.first() == id } else { held.booked.is_empty() })
+        (if is_booked { held.booked.first() == id } else { held.is_free_on(@leg) })
           and gas_left.get(held.canister) is some(left)
           and @can_spare(draft, held.canister.gas.total() - left.total())
       },
@@ -253,6 +256,17 @@ fn Stage.holds_reserve_for(self, draft: Draft, meal: Meal) -> Bool {
 // Counts the goals that the draft no longer has the gas to meet.
 fn Stage.lost_goals(self, draft: Draft) -> Int {
   @goals.from_pack.count(meal => not @holds_reserve_for(draft, meal))
+}
+
+// Ends a leg of the ration, by saving each canister that helps to meet one of its goals.
+fn Stage.save_reserve(self, edit draft: Draft) {
+  draft.unlit += @lost_goals(draft)
+  met = @goals.from_pack.filter(meal => @holds_reserve_for(draft, meal))
+  for edit held in draft.held {
+    if met.any(meal => @lights_for(held.value, meal)) {
+      held.edit_value(saved => saved.free_from_leg = @leg + 1)
+    }
+  }
 }
 
 fn Stage.carries_reserve_for(self, draft: Draft, meal: Meal) -> Bool {

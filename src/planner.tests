@@ -89,6 +89,14 @@ test "a meal is cooked even if that leaves a reserve that won't light" {
   expect forecast.missed_meals() == 0 and forecast.unlit_meals(trip) == 1
 }
 
+test "her winter gas is saved for weeks, if only that would light as the reserve" {
+  warm = leg_with([summer], List.filled_by(20, i => tea(F64(300 + i % 3 * 200), 25.0)))
+  cold = leg_with([summer], [tea(each(500.0, 20_000.0), -10.0)])
+  trip = trip_with([large], 200, [warm, warm, cold])
+  forecast = forecast_for(trip)
+  expect forecast.unlit_meals(trip) == 0
+}
+
 // Returns the meals that are missed, those for which the reserve wouldn't light, and the gram-days.
 fn score(trip: Trip, forecast: Forecast) -> (Int, Int, Int) {
   var gram_days = 0
@@ -233,10 +241,51 @@ test "no meal is lost to save weight, however narrow the search is" (seed: u64) 
 
 test "with her canisters booked, it misses no more than the ration, and is borne out" (seed: u64) {
   trip = trip_with_warm_spells(seed)
-  rationed = ration(trip)
-  draft = complete(trip, Draft.booked_as(trip, rationed), each(Aim.all), 2)
-  expect draft.missed <= rationed.missed
+  aim = each(Aim.all)
+  rationed = ration(trip, aim)
+  draft = complete(trip, Draft.booked_as(trip, rationed), aim, 2)
+  expect (draft.missed, draft.unlit) <= (rationed.missed, rationed.unlit)
   expect_borne_out(trip, draft)
+}
+
+// From meal `at` of a leg on, buys whatever gas will do, and tries every choice of her own
+// canisters for the other meals. Returns the best counts of missed and unlit meals.
+fn fewest_unlit(trip: Trip, own: [Canister], leg: Size, at: Size) -> (Int, Int) {
+  meals = trip.legs.get(leg)?.meals else return (0, 0)
+  on_sale = trip.kinds_sold_by(leg).map(kind => full(kind))
+  if at == meals.size {
+    (missed, unlit) = fewest_unlit(trip, own, leg + 1, 0)
+    lit = meals.count(meal => {
+      lighting = own.filter(canister => sample_gear.lights_for(canister, meal))
+      lighting.sum(canister => canister.gas.total()) >= trip.pack.reserve
+        or on_sale.any(canister => sample_gear.lights_for(canister, meal))
+    })
+
+    return (missed, unlit + meals.size - lit)
+  }
+
+  var counts = List<(Int, Int)>()
+  is_bought = on_sale.any(new => simulate_burn(sample_gear, new, meals[at]).ending is :ready)
+  if is_bought { return fewest_unlit(trip, own, leg, at + 1) }
+  for i, canister in own {
+    burn = simulate_burn(sample_gear, canister, meals[at])
+    if burn.ending is not :ready { continue }
+    var after = copy own
+    after[i].gas = burn.last().state.gas
+    if not on_sale.is_empty() or after.sum(left => left.gas.total()) >= trip.pack.reserve {
+      counts.push(fewest_unlit(trip, after, leg, at + 1))
+    }
+  }
+
+  if counts.min() is some(best) { return best }
+  (missed, unlit) = fewest_unlit(trip, own, leg, at + 1)
+  (missed + 1, unlit)
+}
+
+test "meals come before the reserve, and that before weight, even in a narrow search" (seed: u64) {
+  trip = trip_with_warm_spells(seed)
+  (missed, unlit, _) = score(trip, follow(trip, best_draft(trip, 2).to_plans(trip)))
+  expect (missed, unlit) == fewest_unlit(trip, trip.pack.slots.map(slot => slot.canister), 0, 0)
 }
 
 // Returns every list of `length` numbers that are below `base`.
