@@ -269,16 +269,17 @@ fn Stage.save_reserve(self, edit draft: Draft) {
   }
 }
 
-fn Stage.carries_reserve_for(self, draft: Draft, meal: Meal) -> Bool {
-  draft.gas_where(held => held.is_carried_on(@leg) and @lights_for(held, meal))
-    >= @trip.pack.reserve
+// Returns how much more gas that lights for the meal the draft has to carry, to make the reserve.
+fn Stage.lacks_for(self, draft: Draft, meal: Meal) -> Int {
+  carried = draft.gas_where(held => held.is_carried_on(@leg) and @lights_for(held, meal))
+  max(@trip.pack.reserve - carried, 0)
 }
 
 // Returns a meal for which the reserve doesn't light, but would with more canisters.
 fn Stage.open_goal(self, draft: Draft) -> read Meal? {
-  @goals.from_shop.first_where(meal => not @carries_reserve_for(draft, meal))
+  @goals.from_shop.first_where(meal => @lacks_for(draft, meal) > 0)
     else @goals.from_pack.first_where(
-      meal => not @carries_reserve_for(draft, meal) and @holds_reserve_for(draft, meal)
+      meal => @lacks_for(draft, meal) > 0 and @holds_reserve_for(draft, meal)
     )
 }
 
@@ -346,9 +347,11 @@ type Ranked { draft: Draft, gram_days: F64, strength: F64 }
 fn Stage.most_promising(self, take drafts: List<Draft>, meals_to_come: [Meal]) -> List<Draft> {
   needed_g = @gas_needed_g(meals_to_come)
   cost_per_gram = @cost_per_gram()
+  coldest_goal = (@goals.from_shop + @goals.from_pack).min_by(meal => meal.canister_c)
   var ranking = List<Ranked>()
   for draft in take drafts {
-    short_g = max(needed_g - to_grams(draft.gas_carried_on(@leg)), 0.0)
+    lacking = coldest_goal.map(meal => @lacks_for(draft, meal)) else 0
+    short_g = max(needed_g - to_grams(draft.gas_carried_on(@leg)), to_grams(lacking))
     gram_days = F64(draft.gram_days) + short_g * cost_per_gram
     strength = @strength(draft)
     ranking.push(Ranked { draft, gram_days, strength })

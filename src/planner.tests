@@ -97,6 +97,12 @@ test "her winter gas is saved for weeks, if only that would light as the reserve
   expect forecast.unlit_meals(trip) == 0
 }
 
+test "a draft is charged early for the gas that its reserve will need in order to light" {
+  trip = trip_with([], 50, [leg_with([winter, summer], [tea(500.0, 25.0), tea(500.0, -5.0)])])
+  draft = search(trip, :reserve_that_lights, 1)
+  expect kinds_bought(follow(trip, draft.to_plans(trip))) == [[winter]]
+}
+
 // Returns the meals that are missed, those for which the reserve wouldn't light, and the gram-days.
 fn score(trip: Trip, forecast: Forecast) -> (Int, Int, Int) {
   var gram_days = 0
