@@ -78,14 +78,28 @@ pub fn Draft.new(trip: Trip) -> Draft {
 // Returns a new draft in which each of her canisters is booked for what it does in `rationed`.
 pub fn Draft.booked_as(trip: Trip, rationed: Draft) -> Draft {
   var draft = Draft(trip)
-  for index, held in rationed.held {
-    draft.held[index].edit_value(packed => {
-      packed.booked = held.meals
-      packed.free_from_leg = held.free_from_leg
-    })
+  for index, held in rationed.held { draft.book(index, held.meals, held.free_from_leg) }
+
+  draft
+}
+
+// Returns a new draft in which each of her canisters cooks just what it does in `finished`, for as
+// long as it's carried there.
+pub fn Draft.repeating(trip: Trip, finished: Draft) -> Draft {
+  var draft = Draft(trip)
+  for held in finished.retired.value + finished.held {
+    index = draft.held.find_where(packed => packed.source == held.source) else continue
+    draft.book(index, held.meals, held.next_leg)
   }
 
   draft
+}
+
+fn Draft.book(edit self, index: Size, meals: [MealId], free_from_leg: Size) {
+  @held[index].edit_value(held => {
+    held.booked = meals
+    held.free_from_leg = free_from_leg
+  })
 }
 
 pub fn Draft.has_booking(self, meal: MealId) -> Bool {

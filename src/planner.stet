@@ -78,7 +78,13 @@ fn best_draft(trip: Trip, width: Int) -> Draft {
 
   first = search(trip, :any_reserve, width)
   if meets_lighting_goals(trip, first) { return first }
-  second = search(trip, :reserve_that_lights, width)
+  var second = search(trip, :reserve_that_lights, width)
+
+  // If that cost a meal, she can use her own gas as at first, and still buy a reserve that lights.
+  if second.missed > first.missed {
+    second = complete(trip, Draft.repeating(trip, first), :reserve_that_lights, width)
+  }
+
   if rank(trip, second) < rank(trip, first) { second } else { first }
 }
 

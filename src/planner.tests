@@ -254,6 +254,15 @@ test "with her canisters booked, it misses no more than the ration, and is borne
   expect_borne_out(trip, draft)
 }
 
+test "repeating a draft's use of her canisters loses no meal, and no lit reserve" (seed: u64) {
+  trip = trip_with_warm_spells(seed)
+  first = search(trip, :any_reserve, 2)
+  second = complete(trip, Draft.repeating(trip, first), :reserve_that_lights, 2)
+  (missed, unlit, _, _) = rank(trip, second)
+  expect (missed, unlit) <= (first.missed, rank(trip, first).1)
+  expect_borne_out(trip, second)
+}
+
 // From meal `at` of a leg on, buys whatever gas will do, and tries every choice of her own
 // canisters for the other meals. Returns the best counts of missed and unlit meals.
 fn fewest_unlit(trip: Trip, own: [Canister], leg: Size, at: Size) -> (Int, Int) {

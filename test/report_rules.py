@@ -135,6 +135,8 @@ class Reader:
             self.take(f"Of that, {reserve_g:.1f} g is the reserve")
             self.check(self.usable_g() >= reserve_g - slack_g, "a shortfall is reported")
             self.read_unlit(meals)
+            for meal in filter(self.shop_gas_lights, meals):
+                self.check(self.reserve_lights(meal, -model_kpa), "she buys a reserve that lights")
 
     def read_unlit(self, meals):
         for meal in meals:
@@ -144,14 +146,18 @@ class Reader:
                 return
             self.check(self.reserve_lights(meal, -model_kpa), f"no word of the reserve for {meal}")
 
-    def reserve_lights(self, meal, margin_kpa):
+    def lights(self, blend, meal, margin_kpa):
         celsius = meal.get("canister_c", meal["temperature_c"])
         min_kpa = self.trip["stove"]["min_kpa"] + margin_kpa
-        grams = sum(
-            sum(each.blend)
-            for each in self.usable().values()
-            if self.model.kpa(each.blend, celsius, meal["altitude_m"]) >= min_kpa
-        )
+        return self.model.kpa(blend, celsius, meal["altitude_m"]) >= min_kpa
+
+    def shop_gas_lights(self, meal):
+        blends = [self.model.full(self.kinds[name]) for name in self.sold]
+        return any(self.lights(blend, meal, model_kpa) for blend in blends)
+
+    def reserve_lights(self, meal, margin_kpa):
+        blends = [each.blend for each in self.usable().values()]
+        grams = sum(sum(blend) for blend in blends if self.lights(blend, meal, margin_kpa))
         return grams >= self.trip["reserve_g"] + (model_g if margin_kpa > 0 else -model_g)
 
     def read_start(self, stop):
