@@ -31,6 +31,7 @@ The owner has settled these:
 These were decided here:
 - A plan's weight is the canisters' weight at the start of each leg, times its days.
 - A meal that isn't cooked uses no gas, since she knows not to try it.
+- A canister that's only carried gets no warning of heat, even in air above 50 °C.
 - A meal is cooked on one canister. If she enters it as two meals, the plan may or may not swap canisters between them.
 - Snow is at the air's temperature, or 0 °C if that's lower.
 - Vapor pressure is never extrapolated. A file is refused if any fuel's data doesn't reach a meal's starting temperature, and a burn that then leaves the data doesn't count as cooked.

@@ -59,7 +59,7 @@ Each meal starts with a canister that's back at the air's temperature, unless yo
 
 It leaves out wind, the extra heat that a pot loses over a slow flame, and the last gram or so of vapor that a canister never gives up. It hasn't been compared with a real stove. The plan spends weak gas first, so some meals will be close calls: for a margin, raise `min_kpa` and lower `efficiency_percent`.
 
-The plan aims to cook the most meals, and then to carry the least weight. The search doesn't try everything, so a better plan may exist. If its lightest plan would use up your own canisters before meals that no shop's gas can cook, it saves them for those meals alone. Six months of meals take a few seconds.
+The plan aims to cook the most meals, then to have a reserve that lights for the most meals, then to carry the least weight, and then to buy the fewest canisters. The search doesn't try everything, so a better plan may exist. If its lightest plan would use up your own canisters before meals that no shop's gas can cook, it saves them for those meals alone, and it does the same if only they would light as the reserve. Six months of meals take a few seconds, or two to three times as long if the lightest plan's reserve wouldn't light.
 
 ## What's proved, and what's tested
 
@@ -72,14 +72,19 @@ These are proved of the forecast that the report is given, whatever plan the sea
 - A canister is only added at a stop that sells its kind, and is full.
 - A canister is only left behind at a stop, and is then never used or carried again.
 
-It's also proved that a canister lights at its "lights down to" temperature, and has no flame one degree lower.
+These are proved of the checks that the report makes:
+- A canister lights at its "lights down to" temperature, and has no flame one degree lower.
+- A reserve only passes if it lights for every meal that it's checked against. Otherwise the check gives the shortfall, or if there's none, the first meal for which it wouldn't light. A canister with gas counts as lighting just when its burn would begin with a flame.
+- A burn is flagged just when its canister is above 50 °C at the start or after some step, and the figure is its highest temperature.
+
+Each run first plans without regard to whether the reserve lights, and checks any other plan against that one. It's proved that the chosen plan misses no more meals than that first one does.
 
 The proofs begin with the trip as it was read, and end before the report is put into words. They share the program's formulas for the physics, so they don't show that those are right. Nor do they rule out a crash, or a run that never ends.
 
 These are only tested:
 - The physics: pressure, each fuel's share of the vapor, the heat that's needed, time, cooling, losing the most volatile fuel first, and the blend of a part-used canister. The tests use handbook values, answers worked by hand and two other models.
-- The search: that it buys enough for the meals and the reserve, that it saves your own gas for the meals that need it, that the forecast does what it planned, and that on small trips it does as well as trying every plan.
-- Reading the file, printing the report, and the exit code. The scripts in test/ check the printed plans of two six-month hikes and 200 short ones against the rules, and against a model that reads the file for itself.
+- The search: that it buys enough for the meals and for a reserve that lights, that it saves your own gas for the meals and the reserve that need it, that the forecast does what it planned, and that on small trips it does as well as trying every plan.
+- Reading the file, printing the report, and the exit code. That includes running those checks on every leg and cooked meal, printing their warnings, and saying what a new canister would do. The scripts in test/ check the printed plans of two six-month hikes, two six-week ones and 250 short ones against the rules, and against a model that reads the file for itself.
 - That a trip with extreme numbers is refused or forecast, with no crash.
 
 The file's ranges and names, and that its vapor pressure data reaches each meal's starting temperature, are checked on each run.
