@@ -13,6 +13,8 @@ None.
 7. If my reserve wouldn't light for some meal of a leg, I'm told so, or that I'm short of it.
 8. I never go without a meal just so that my reserve will light.
 9. The plan never takes a canister above 50 °C without warning me.
+10. If I'm told that no meal is at risk, following the plan through the cold spell cooks every meal that it promised, without burning my reserve.
+11. Asking for a margin never gives me a plan that cooks fewer meals.
 
 ## Other rules
 The owner has settled these:
@@ -23,10 +25,16 @@ The owner has settled these:
 - The last gram in a canister counts.
 - The reserve lights for a meal, cooked or not, if the canisters that would light there hold `reserve_g` between them. They're taken as they are at the end of the leg, without any spare, at the meal's altitude and its `canister_c` or else its air. A reserve of 0 always lights.
 - A leg's report ends by naming the first meal for which the reserve wouldn't light. A pack that's short of the reserve only gets the line that says so.
-- Plans go by the most meals cooked, then the fewest meals for which the reserve wouldn't light, then weight, then canisters bought. Whether a meal may be cooked depends on the reserve's grams alone.
+- Plans go by the most meals cooked, then the fewest at risk, then the fewest for which the reserve wouldn't light, then the fewest for which it wouldn't light in the cold spell, then weight, then canisters bought. Whether a meal may be cooked depends on the reserve's grams alone.
 - A cooked meal whose canister is ever above 50 °C, its start included and before rounding, gets a warning with its highest temperature. That changes neither the plan nor the exit code.
 - A missed meal says what a full canister would do, for each kind that's been on sale by that day, in the order of `canisters`.
 - `--steps` has no lines about the reserve lighting, overheating or new canisters.
+- A day's margin is its `colder_c`, or else `--colder`, or else 0. Both are whole numbers from 0 to 30. A meal that would be refused if its air were that much colder is bad input. If no day has a margin above 0, there's no cold spell.
+- The cold spell follows the same plan, with each meal's air lower by its margin. She buys, leaves and uses the same canisters, each of which keeps its own cold-spell gas, and doesn't try a meal that the plan misses. `water_c` and any `canister_c` stay as entered.
+- A cooked meal is at risk if its canister can't cook it in the cold spell, or could only by burning reserve. That canister's cold-spell gas then burns in the entered air, until the water is ready or the burn fails, whatever that leaves of the reserve.
+- If any day has a margin, the report's second line counts the meals at risk. Each leg lists its own after any missed meals, with the first temperature that fails, going down from the entered air by whole degrees, and what each canister that she may light would do in the cold spell.
+- A leg that gets neither warning about the reserve ends with the cold spell's, if that has one. All other lines, and `--steps`, show the entered weather.
+- The exit code is 4 if every meal is cooked but some are at risk.
 
 These were decided here:
 - A plan's weight is the canisters' weight at the start of each leg, times its days.
@@ -40,3 +48,6 @@ These were decided here:
 - From the first stop that sells gas, the plan buys enough to carry the reserve. Before that, the report says if the pack is short of it.
 - The report gives the temperature down to which each canister still lights, or says that the data ends first.
 - A part-used canister's blend is estimated by boiling a full one down at its `at_c`.
+- A margin on a day with no meals still brings the report's second line.
+- In the cold spell, the reserve is judged for every meal of a leg, cooked or not, as it is in the entered weather.
+- `--steps` exits with the same code as the plan does, even 4.
