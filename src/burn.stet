@@ -103,7 +103,7 @@ spec fn State.comes_after(
   canister: Canister,
   meal: Meal,
 ) -> Bool {
-  lit = State { seconds: 0.0, pot_j: 0.0, canister_c: meal.canister_c, gas: canister.gas }
+  lit = State { seconds: 0.0, pot_j: 0.0, canister_c: meal.lit_at_c(), gas: canister.gas }
   reading = previous else return identical(self, lit)
   reading.has_flame(gear)
     and not reading.is_ready(meal)
@@ -176,7 +176,7 @@ pub fn simulate_burn(gear: Gear, canister: Canister, meal: Meal) -> Burn {
 
   outside_kpa = air_kpa(meal.altitude_m)
   needed_j = meal.heat_needed_j()
-  var state = State { seconds: 0.0, pot_j: 0.0, canister_c: meal.canister_c, gas: canister.gas }
+  var state = State { seconds: 0.0, pot_j: 0.0, canister_c: meal.lit_at_c(), gas: canister.gas }
   var readings = List<Reading>()
   loop {
     invariant state.gas.is_part_of(canister.gas)
@@ -207,7 +207,7 @@ fn Gear.lights_at(self, canister: Canister, altitude_m: Altitude, celsius: F64) 
 
 // Says whether the canister gives a flame at the start of the meal. The flame needn't last.
 pub fn Gear.lights_for(self, canister: Canister, meal: Meal) -> Bool {
-  @lights_at(canister, meal.altitude_m, meal.canister_c) == true
+  @lights_at(canister, meal.altitude_m, meal.lit_at_c()) == true
 }
 
 // A canister is said to light for a meal just when its burn there begins with a flame.

@@ -1,21 +1,25 @@
-// coldstove TRIP [--steps DAY]
+// coldstove TRIP [--colder DEGREES] [--steps DAY]
 //
 // Exits with 0 if every meal is cooked, 1 if any isn't, 2 for bad input and 3 if output was lost.
 import cli
 import io
 import system
 import ./forecast { follow }
+import ./meal { Margin }
 import ./planner
 import ./report
 import ./trip_file
 
 // Predicts which meals a hike's gas can really cook, and which canisters to carry and use.
 data Options {
-  trip: cli.File,  // a JSON file with the fuels, canisters, stove and days
-  steps: Int?,     // show how each burn of this day goes, in place of the plan
+  trip: cli.File,      // a JSON file with the fuels, canisters, stove and days
+  colder: Margin = 0,  // how much colder it might be, on days with no colder_c
+  steps: Int?,         // show how each burn of this day goes, in place of the plan
 }
 
-Options is cli.Cli { trip as "TRIP", steps as "--steps DAY" }
+Options is cli.Cli {
+  trip as "TRIP", colder as "--colder DEGREES", steps as "--steps DAY"
+}
 
 fn report_error(exit_code: u8, message: Str) -> u8 {
   io.report(exit_code, "coldstove: {system.unquoted_line(message)}")
@@ -24,7 +28,7 @@ fn report_error(exit_code: u8, message: Str) -> u8 {
 fn main() -> u8 {
   options = cli.read<Options>("coldstove") catch e { return cli.report(e) }
   text = io.read_text(options.trip.path()) catch e { return report_error(2, "{e}") }
-  trip = trip_file.parse(text) catch e { return report_error(2, e.message) }
+  trip = trip_file.parse(text, options.colder) catch e { return report_error(2, e.message) }
   days = trip.legs.sum(leg => leg.days)
   if options.steps is some(day) and not (1 <= day <= days) {
     return report_error(2, "--steps needs a day from 1 to {days}")

@@ -112,6 +112,20 @@ test "bad input exits with 2" with scenarios {
   })
 }
 
+test "a bad margin exits with 2" with scenarios {
+  with_tool(() => {
+    for margin in ["-1", "31", "2.5", "cold", ""] {
+      result = run_on(example(), "--colder {margin}")
+      expect (result.exit_code, result.stdout) == (2, "") and result.stderr.contains("--colder")
+    }
+
+    expect run_on(hike_file("spell-beyond-data.json"), "--colder 30") == CommandResult {
+      exit_code: 2,
+      stderr: "coldstove: day 1, dinner, in a cold spell: the vapor pressure data for propane doesn't reach -52 °C\n",
+    }
+  })
+}
+
 test "--steps shows the burns of one day" with scenarios {
   with_tool(() => {
     expect run_on(example(), "--steps 6")

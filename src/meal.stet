@@ -8,18 +8,23 @@ const melting_j_g = 334.0
 pub type Altitude = Int where -500 <= it <= 9000
 pub type WaterAmount = F64 where 0.0 <= it <= 100_000.0
 pub type WaterCelsius = F64 where 0.0 <= it <= 60.0
+pub type Margin = Int where 0 <= it <= 30
 
 pub data Meal {
   day: Int,
   name: Name,
   altitude_m: Altitude,
   air_c: Celsius,
-  canister_c: Celsius,  // This is the canister's temperature when it's lit.
+  colder_c: Margin = 0,  // The air is this much lower in a cold spell.
+  canister_c: Celsius? = none,
   water_ml: WaterAmount,
   water_c: WaterCelsius,
   snow_to_melt_g: WaterAmount,
   snow_to_boil_g: WaterAmount,
 }
+
+// Returns the canister's temperature when it's lit.
+pub fn Meal.lit_at_c(self) -> Celsius { @canister_c else @air_c }
 
 // This is the International Standard Atmosphere.
 pub fn air_kpa(altitude_m: Altitude) -> F64 {

@@ -154,10 +154,10 @@ fn ration(trip: Trip, aim: Aim) -> Draft {
 
 // Returns each fuel's vapor pressure at the hike's coldest meal.
 fn coldest_pressures(trip: Trip) -> List<F64> {
-  coldest = trip.legs.flat_map(leg => leg.meals).min_by(meal => meal.canister_c)
+  coldest = trip.legs.flat_map(leg => leg.meals).min_by(meal => meal.lit_at_c())
     else return List.filled(trip.gear.fuels.size, 1.0)
   trip.gear.fuels.map(fuel => {
-    fuel.vapor_kpa(coldest.canister_c) else panic("the data covers each meal's temperature")
+    fuel.vapor_kpa(coldest.lit_at_c()) else panic("the data covers each meal's temperature")
   })
 }
 
@@ -353,7 +353,7 @@ type Ranked { draft: Draft, gram_days: F64, strength: F64 }
 fn Stage.most_promising(self, take drafts: List<Draft>, meals_to_come: [Meal]) -> List<Draft> {
   needed_g = @gas_needed_g(meals_to_come)
   cost_per_gram = @cost_per_gram()
-  coldest_goal = (@goals.from_shop + @goals.from_pack).min_by(meal => meal.canister_c)
+  coldest_goal = (@goals.from_shop + @goals.from_pack).min_by(meal => meal.lit_at_c())
   var ranking = List<Ranked>()
   for draft in take drafts {
     lacking = coldest_goal.map(meal => @lacks_for(draft, meal)) else 0

@@ -37,7 +37,6 @@ pub fn tea(water_ml: WaterAmount, air_c: Celsius, altitude_m: Altitude = 0) -> M
     name: "tea",
     altitude_m,
     air_c,
-    canister_c: air_c,
     water_ml,
     water_c: 0.0,
     snow_to_melt_g: 0.0,

@@ -15,7 +15,12 @@ pub data Leg {
   meals: List<Meal>,
 }
 
-pub data Trip { gear: Gear, pack: Pack, legs: List<Leg> }
+pub data Trip {
+  gear: Gear,
+  pack: Pack,
+  legs: List<Leg>,
+  has_margin: Bool = false,  // Some day might be colder, though it needn't have a meal.
+}
 
 // Returns each kind that's sold at the start of `leg` or of an earlier one, in the trip's order.
 pub fn Trip.kinds_sold_by(self, leg: Size) -> List<Size> {

@@ -5,7 +5,7 @@ import ./burn { Gear, Stove }
 import ./canister { Canister, Conductance, Kind, ShellGrams }
 import ./fuel { Celsius, Fuel, Name }
 import ./gas { Gas, Grams, Micrograms, to_micrograms }
-import ./meal { Altitude, Meal, WaterAmount, WaterCelsius }
+import ./meal { Altitude, Margin, Meal, WaterAmount, WaterCelsius }
 import ./pack { Pack, Slot }
 import ./trip { Leg, Stop, Trip }
 
@@ -40,6 +40,7 @@ data StopEntry { name: Name, sells: List<Name> }
 data DayEntry {
   altitude_m: Altitude,
   temperature_c: Celsius,
+  colder_c: Margin?,
   resupply: StopEntry?,
   meals: List<MealEntry>,
 }
@@ -57,7 +58,8 @@ data MealEntry {
 
 TripEntry is Json
 
-pub fn parse(text: Str) -> Trip {
+// `margin` is for the days that don't give their own.
+pub fn parse(text: Str, margin: Margin = 0) -> Trip {
   entry = json.decode_strict<TripEntry>(text) catch e { fail invalid(with_line(e, text)) }
   check_names("fuel", entry.fuels.map(fuel => fuel.name))
   check_names("canister", entry.canisters.map(kind => kind.name))
@@ -66,8 +68,8 @@ pub fn parse(text: Str) -> Trip {
   kinds = entry.canisters.map(kind => kind.to_kind(entry.fuels))
   gear = Gear { fuels: entry.fuels, kinds, stove: entry.stove }
   pack = Pack(entry.pack.map(packed => packed.to_slot(gear)), to_micrograms(entry.reserve_g))
-  legs = split_into_legs(entry.days, gear)
-  Trip { gear, pack, legs }
+  legs = split_into_legs(entry.days, gear, margin)
+  Trip { gear, pack, legs, has_margin: entry.days.any(day => day.margin_or(margin) > 0) }
 }
 
 fn invalid(message: Str) -> InvalidTrip { InvalidTrip { message } }
@@ -141,7 +143,9 @@ fn UsedEntry.to_gas(self, gear: Gear, kind: Kind) -> Gas {
     else panic("the data covers this temperature")
 }
 
-fn split_into_legs(days: [DayEntry], gear: Gear) -> List<Leg> {
+fn DayEntry.margin_or(self, usual: Margin) -> Margin { @colder_c else usual }
+
+fn split_into_legs(days: [DayEntry], gear: Gear, margin: Margin) -> List<Leg> {
   var legs = List<Leg>()
   for index, day in days {
     number = index + 1
@@ -153,7 +157,9 @@ fn split_into_legs(days: [DayEntry], gear: Gear) -> List<Leg> {
     edit leg = legs[legs.size - 1]
     leg.days += 1
     leg.end_altitude_m = day.altitude_m
-    for meal in day.meals { leg.meals.push(meal.to_meal(gear, day, number)) }
+    for meal in day.meals {
+      leg.meals.push(meal.to_meal(gear, day, number, day.margin_or(margin)))
+    }
   }
 
   legs
@@ -166,21 +172,26 @@ fn StopEntry.to_stop(self, gear: Gear, day_number: Int) -> Stop {
   }
 }
 
-fn MealEntry.to_meal(self, gear: Gear, day: DayEntry, day_number: Int) -> Meal {
+fn MealEntry.to_meal(self, gear: Gear, day: DayEntry, day_number: Int, colder_c: Margin) -> Meal {
   place = "day {day_number}, {@name}"
   if @water_ml + @snow_to_melt_g + @snow_to_boil_g == 0.0 {
     fail invalid("{place}: needs water_ml, snow_to_melt_g or snow_to_boil_g")
   }
 
   air_c = @temperature_c else day.temperature_c
-  canister_c = @canister_c else air_c
-  check_data_covers(gear, canister_c, place)
+  check_data_covers(gear, @canister_c else air_c, place)
+  cold_place = "{place}, in a cold spell"
+  lowered_c = air_c - F64(colder_c)
+  cold_air_c = Celsius.of(lowered_c)
+    else fail invalid("{cold_place}: {lowered_c} °C is below the limit of -100 °C")
+  check_data_covers(gear, @canister_c else cold_air_c, cold_place)
   Meal {
     day: day_number,
     name: @name,
     altitude_m: @altitude_m else day.altitude_m,
     air_c,
-    canister_c,
+    colder_c,
+    canister_c: @canister_c,
     water_ml: @water_ml,
     water_c: @water_c,
     snow_to_melt_g: @snow_to_melt_g,

@@ -13,13 +13,13 @@ test "the example is split into legs at its stops" {
 test "a meal has the day's conditions, unless it gives its own" {
   legs = parse(example()).legs
   meals = [legs[1].meals[1], legs[1].meals[2], legs[2].meals[1]]
-  expect meals.map(meal => (Int(meal.altitude_m), F64(meal.air_c), F64(meal.canister_c)))
+  expect meals.map(meal => (Int(meal.altitude_m), F64(meal.air_c), F64(meal.lit_at_c())))
     == [(2200, -6.0, -6.0), (2900, -3.0, -3.0), (1800, -5.0, 15.0)]
 }
 
 // Returns what's wrong with the example once `from` is changed to `to`.
-fn problem(from: Str, to: Str) -> Text {
-  _ = parse(example().replace(from, to)) catch e { return e.message }
+fn problem(from: Str, to: Str, margin: Margin = 0) -> Text {
+  _ = parse(example().replace(from, to), margin) catch e { return e.message }
   "nothing"
 }
 
@@ -49,6 +49,36 @@ test "the vapor pressure data has to cover the trip" {
     == "day 8, breakfast: the vapor pressure data for propane doesn't reach 41 °C"
   expect problem(`"at_c": 10`, `"at_c": 41`)
     == "pack: the vapor pressure data for propane doesn't reach 41 °C"
+}
+
+test "a day's own margin replaces the option's" {
+  (own, option) = each((0, 5), (7, 0), (2, 30))
+  trip = parse(example().replace(": 8,", `: 8, "colder_c": ` + "{own},"), option)
+  expect trip.legs[0].meals.map(meal => Int(meal.colder_c)) == [option, own, own, option]
+  expect trip.has_margin
+}
+
+test "a trip has a margin just when one of its days does, with or without meals" {
+  certain = example().replace(`"meals"`, `"colder_c": 0, "meals"`)
+  expect not parse(example()).has_margin and not parse(certain, 5).has_margin
+  rest_day = `"days": [{"altitude_m": 0, "temperature_c": -100, "meals": []},`
+  expect parse(certain.replace(`"days": [`, rest_day), 5).has_margin
+}
+
+test "a margin is a whole number from 0 to 30" {
+  margin = each("-1", "31", "2.5", "true", `"5"`)
+  expect problem(": 8,", `: 8, "colder_c": ` + "{margin},").contains("days[1].colder_c")
+}
+
+test "a meal is refused if it would be in the cold spell's air" {
+  expect problem(": -9", ": -20", 30) == "nothing"
+  expect problem(": -9", ": -20.5", 30)
+    == "day 6, breakfast, in a cold spell: the vapor pressure data for propane doesn't reach -50.5 °C"
+
+  // She warms this canister, so the data needn't reach the air.
+  expect problem(": -5,", ": -70,", 30) == "nothing"
+  expect problem(": -5,", ": -71,", 30)
+    == "day 8, breakfast, in a cold spell: -101 °C is below the limit of -100 °C"
 }
 
 test "a misspelled field or a number that's out of range is reported with its line" {
