@@ -37,8 +37,8 @@ pub data Reading { state: State, kpa: F64 }
 pub type Ending = ready | low_pressure | out_of_gas | outside_data
 
 // There's a reading from when the stove is lit and one after each step, except where the canister
-// is empty or its pressure isn't known.
-pub data Burn { readings: List<Reading>, ending: Ending }
+// is empty or its pressure isn't known. So `left` can be a step beyond the last reading.
+pub data Burn { readings: List<Reading>, ending: Ending, left: Gas }
 
 pub fn Burn.last(self) -> read Reading { @readings[@readings.size - 1] }
 
@@ -142,6 +142,18 @@ pub spec fn Burn.dies(self, gear: Gear, canister: Canister, meal: Meal) -> Bool 
   }
 }
 
+// Says that the burn goes on until the water is ready or it dies, and that `left` is its gas then.
+pub spec fn Burn.runs_its_course(self, gear: Gear, canister: Canister, meal: Meal) -> Bool {
+  last = @readings.last()
+  (@lasts(gear, canister, meal) or @dies(gear, canister, meal)) and match @ending {
+    :ready | :low_pressure => last is some(reading) and @left == reading.state.gas
+    :out_of_gas => @left.total() == 0
+    :outside_data => any next: State {
+      next.comes_after(last, gear, canister, meal) and @left == next.gas
+    }
+  }
+}
+
 proof fn steps_agree(
   a: [Reading],
   b: [Reading],
@@ -172,6 +184,7 @@ pub proof fn has_one_course(burn: Burn, other: Burn, gear: Gear, canister: Canis
 pub fn simulate_burn(gear: Gear, canister: Canister, meal: Meal) -> Burn {
   claim (result.ending is :ready) == result.lasts(gear, canister, meal)
   claim result.ending is :ready or result.dies(gear, canister, meal)
+  claim result.runs_its_course(gear, canister, meal) and result.left.is_part_of(canister.gas)
   claim every reading in result.readings { reading.state.gas.is_part_of(canister.gas) }
 
   outside_kpa = air_kpa(meal.altitude_m)
@@ -185,13 +198,19 @@ pub fn simulate_burn(gear: Gear, canister: Canister, meal: Meal) -> Burn {
     invariant every reading in readings { reading.state.gas.is_part_of(canister.gas) }
     invariant every reading in readings { reading.has_flame(gear) }
 
-    if state.gas.total() == 0 { return Burn { readings, ending: :out_of_gas } }
+    if state.gas.total() == 0 {
+      return Burn { readings, ending: :out_of_gas, left: state.gas }
+    }
+
     vapor = state.gas.vapor(gear.fuels, state.canister_c)
-      else return Burn { readings, ending: :outside_data }
+      else return Burn { readings, ending: :outside_data, left: state.gas }
     kpa = vapor.kpa - outside_kpa
     readings.push(Reading { state, kpa })
-    if not gear.stove.burns_at(kpa) { return Burn { readings, ending: :low_pressure } }
-    if state.pot_j >= needed_j { return Burn { readings, ending: :ready } }
+    if not gear.stove.burns_at(kpa) {
+      return Burn { readings, ending: :low_pressure, left: state.gas }
+    }
+
+    if state.pot_j >= needed_j { return Burn { readings, ending: :ready, left: state.gas } }
 
     kind = gear.kinds[canister.kind]
     draw = min(kind.step_micrograms(), gear.micrograms_to_heat(vapor, needed_j - state.pot_j))

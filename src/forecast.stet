@@ -57,7 +57,7 @@ spec fn are_outcomes_of(gear: Gear, leg: Leg, start: Pack, outcomes: [Outcome]) 
   }
 }
 
-spec fn LegForecast.follows_rules(self, gear: Gear, leg: Leg) -> Bool {
+pub spec fn LegForecast.follows_rules(self, gear: Gear, leg: Leg) -> Bool {
   is_bought_at_stop(gear, leg, @arrival, @start)
     and is_only_left_at_stop(leg, @arrival, @start)
     and @end.slots.map(slot => slot.status) == @start.slots.map(slot => slot.status)

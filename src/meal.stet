@@ -26,6 +26,20 @@ pub data Meal {
 // Returns the canister's temperature when it's lit.
 pub fn Meal.lit_at_c(self) -> Celsius { @canister_c else @air_c }
 
+pub fn Meal.colder_by(self, degrees: Int) -> Meal { Meal { ..self, air_c: @air_c - F64(degrees) } }
+
+// A trip is refused if this would take the air out of range.
+pub spec fn Meal.with_cold_air(self) -> Meal {
+  air_c = Celsius.of(@air_c - F64(@colder_c)) else return self
+  Meal { ..self, air_c }
+}
+
+pub fn Meal.in_cold_spell(self) -> Meal {
+  claim identical(result, @with_cold_air())
+
+  @colder_by(@colder_c)
+}
+
 // This is the International Standard Atmosphere.
 pub fn air_kpa(altitude_m: Altitude) -> F64 {
   101.325 * (1.0 - 2.25577e-5 * F64(altitude_m)).pow(5.25588)

@@ -1,7 +1,7 @@
 // The canisters that she carries. All changes to them go through here, whatever a plan asks for.
 import ./burn { Burn, Gear, has_one_course, simulate_burn }
 import ./canister { Canister }
-import ./gas { Micrograms }
+import ./gas { Gas, Micrograms }
 import ./meal { Meal }
 
 pub type Status = usable | reserve | left_behind
@@ -58,7 +58,7 @@ spec fn Pack.can_spare(self, slot: Int, burn: Burn) -> Bool {
 
 // Says that the burn cooks the meal from a usable canister's own blend, adds no fuel to it, and
 // spares the reserve.
-spec fn Pack.cooks_with(self, chosen: Attempt, gear: Gear, meal: Meal) -> Bool {
+pub spec fn Pack.cooks_with(self, chosen: Attempt, gear: Gear, meal: Meal) -> Bool {
   @slots.get(chosen.slot) is some(slot)
     and slot.status is :usable
     and chosen.burn.lasts(gear, slot.canister, meal)
@@ -69,7 +69,7 @@ spec fn Pack.cooks_with(self, chosen: Attempt, gear: Gear, meal: Meal) -> Bool {
 }
 
 // Says that the attempt is a usable canister's burn, and that it dies or needs the reserve.
-spec fn Pack.fails_with(self, attempt: Attempt, gear: Gear, meal: Meal) -> Bool {
+pub spec fn Pack.fails_with(self, attempt: Attempt, gear: Gear, meal: Meal) -> Bool {
   slot = @slots.get(attempt.slot) else return false
   if slot.status is not :usable { return false }
   if attempt.burn.ending is not :ready { return attempt.burn.dies(gear, slot.canister, meal) }
@@ -109,24 +109,37 @@ pub proof fn no_meal_is_missed_needlessly(
   }
 }
 
+pub spec fn Pack.with_gas(self, at: Size, gas: Gas) -> Pack {
+  slot = @slots.get(at) else return self
+  canister = Canister { ..slot.canister, gas }
+  Pack { ..self, slots: @slots.with_item_at(at, Slot { ..slot, canister }) }
+}
+
 // Returns the pack after a meal. A burn leaves its last blend in its own canister, and nothing else
 // changes.
 pub spec fn Pack.after_meal(self, outcome: Outcome) -> Pack {
   :cooked(chosen) = outcome else return self
-  slot = @slots.get(chosen.slot) else return self
   last = chosen.burn.readings.last() else return self
-  canister = Canister { ..slot.canister, gas: last.state.gas }
-  Pack { ..self, slots: @slots.with_item_at(chosen.slot, Slot { ..slot, canister }) }
+  @with_gas(chosen.slot, last.state.gas)
+}
+
+// Says that the two packs differ only in their gas.
+pub spec fn Pack.has_canisters_of(self, other: Pack) -> Bool {
+  @reserve == other.reserve and @slots.size == other.slots.size and every i, slot in other.slots {
+    @slots[i].status == slot.status and @slots[i].canister.kind == slot.canister.kind
+  }
 }
 
 pub spec fn Pack.after_meals(self, outcomes: [Outcome]) -> Pack {
+  claim result.has_canisters_of(self)
+
   last = outcomes.last() else return self
   @after_meals(outcomes[..outcomes.size - 1]).after_meal(last)
 }
 
-fn Attempt.is_cooked(self) -> Bool { @burn.ending is :ready and not @needs_reserve }
+pub fn Attempt.is_cooked(self) -> Bool { @burn.ending is :ready and not @needs_reserve }
 
-fn Pack.attempt(self, gear: Gear, meal: Meal, slot: Size) -> Attempt {
+pub fn Pack.attempt(self, gear: Gear, meal: Meal, slot: Size) -> Attempt {
   claim result.slot == slot
   claim if @slots[slot].status is :usable {
     if result.is_cooked() {
@@ -177,6 +190,32 @@ pub fn Pack.cook(edit self, gear: Gear, meal: Meal, suggested: Size?) -> Outcome
   }
 
   outcome
+}
+
+// Leaves a canister with just this gas, even if that's less than the reserve. Only a cold spell's
+// pack is drained.
+pub fn Pack.drain(edit self, slot: Size, left: Gas) {
+  proved require slot < @slots.size and left.is_part_of(@slots[slot].canister.gas)
+  claim self == (old self).with_gas(slot, left)
+
+  @slots[slot].canister.gas = left
+}
+
+// Returns this pack once she has bought and left the same canisters as `other` has.
+pub fn Pack.resupplied_as(self, other: Pack) -> Pack {
+  claim result.is_resupplied_as(self, other)
+
+  var pack = other
+  for i, slot in @slots { pack.slots[i].canister.gas = slot.canister.gas }
+
+  pack
+}
+
+// Says that this has the canisters of `other`, and that those which `before` had keep its gas.
+pub spec fn Pack.is_resupplied_as(self, before: Pack, other: Pack) -> Bool {
+  @has_canisters_of(other) and every i, slot in other.slots {
+    @slots[i].canister.gas == (before.slots.get(i) else slot).canister.gas
+  }
 }
 
 pub fn Pack.buy(edit self, gear: Gear, kind: Size) {

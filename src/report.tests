@@ -10,7 +10,8 @@ fn verdict_on(ending: Ending, heat_share: F64) -> Text {
   lit = State { seconds: 0.0, pot_j: 0.0, canister_c: 20.0, gas: blend(0.0, 50.0) }
   end = State { ..lit, seconds: 125.0, pot_j: heat_share * meal.heat_needed_j(), canister_c: -3.0 }
   readings = [Reading { state: lit, kpa: 100.0 }, Reading { state: end, kpa: 14.0 }]
-  verdict(Attempt { slot: 0, burn: Burn { readings, ending }, needs_reserve: false }, meal)
+  burn = Burn { readings, ending, left: end.gas }
+  verdict(Attempt { slot: 0, burn, needs_reserve: false }, meal)
 }
 
 test verdict_on {

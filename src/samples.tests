@@ -3,9 +3,9 @@ import ./burn { Gear, Stove }
 import ./canister { Canister, Kind }
 import ./fuel { Celsius, Fuel }
 import ./gas { Gas, Grams, to_micrograms }
-import ./meal { Altitude, Meal, WaterAmount }
+import ./meal { Altitude, Margin, Meal, WaterAmount }
 import ./pack { Slot }
-import ./trip { Leg, Stop }
+import ./trip { Leg, Stop, Trip }
 
 pub const propane = Fuel {
   name: "propane",
@@ -78,6 +78,15 @@ pub fn usable(kind: Size) -> Slot { Slot { canister: full(kind), status: :usable
 pub fn leg_with(sells: List<Size>?, meals: List<Meal>) -> Leg {
   stop = sells.map(kinds => Stop { name: "town", sells: kinds })
   Leg { stop, first_day: 1, days: max(meals.size, 1), end_altitude_m: 0, meals }
+}
+
+pub fn with_margin(take trip: Trip, margin: Margin) -> Trip {
+  trip.has_margin = margin > 0
+  for edit leg in trip.legs {
+    for edit meal in leg.meals { meal.colder_c = margin }
+  }
+
+  trip
 }
 
 const example_bytes: [u8] = embed "../examples/high-route.json"
