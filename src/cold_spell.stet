@@ -6,8 +6,10 @@ import ./pack { Attempt, Outcome, Pack }
 import ./trip { Leg, Trip }
 
 pub data Risk {
-  failure: Attempt,  // This is the planned canister in the cold spell's air.
-  fallback: Burn,    // The cold may not come, so the same gas then burns in the entered air.
+  failure: Attempt,         // This is the planned canister in the cold spell's air.
+  fallback: Burn,           // The cold may not come, so the same gas then burns in the entered air.
+  first_degrees: Int,       // The meal is first lost when the air is this much lower.
+  attempts: List<Attempt>,  // There's one for each usable canister, in the cold spell's air.
 }
 
 pub type ColdOutcome = not_tried | safe(Attempt) | at_risk(Risk)
@@ -126,6 +128,15 @@ pub proof fn no_risk_means_every_meal(
   prove is_outcome(cold.outcomes[at], trip.gear, pack, meal, forecast.legs[leg].outcomes[at])
 }
 
+// For a canister that fails at the meal's margin, returns the fewest degrees that make it fail.
+fn degrees_to_fail(gear: Gear, pack: Pack, meal: Meal, slot: Size) -> Int {
+  for degrees in 0..meal.colder_c {
+    if not pack.attempt(gear, meal.colder_by(degrees), slot).is_cooked() { return degrees }
+  }
+
+  meal.colder_c
+}
+
 fn follow_meal(gear: Gear, edit pack: Pack, meal: Meal, planned: Outcome) -> ColdOutcome {
   proved require if planned is :cooked(chosen) { pack.slots.get(chosen.slot)?.status == :usable }
   claim is_outcome(result, gear, old pack, meal, planned)
@@ -141,6 +152,8 @@ fn follow_meal(gear: Gear, edit pack: Pack, meal: Meal, planned: Outcome) -> Col
   risk = Risk {
     failure: attempt,
     fallback: simulate_burn(gear, pack.slots[chosen.slot].canister, meal),
+    first_degrees: degrees_to_fail(gear, pack, meal, chosen.slot),
+    attempts: pack.attempts(gear, meal.in_cold_spell()),
   }
 
   pack.drain(chosen.slot, risk.fallback.left)

@@ -1,9 +1,11 @@
 // coldstove TRIP [--colder DEGREES] [--steps DAY]
 //
 // Exits with 0 if every meal is cooked, 1 if any isn't, 2 for bad input and 3 if output was lost.
+// In place of 0, it exits with 4 if a cold spell puts a meal at risk.
 import cli
 import io
 import system
+import ./cold_spell { follow_cold_spell }
 import ./forecast { follow }
 import ./meal { Margin }
 import ./planner
@@ -35,11 +37,13 @@ fn main() -> u8 {
   }
 
   forecast = follow(trip, planner.plan(trip))
+  spell = if trip.has_margin { some(follow_cold_spell(trip, forecast)) } else { none }
   output = match options.steps {
     some(day) => report.describe_steps(trip, forecast, day)
-    none => report.describe(trip, forecast)
+    none => report.describe(trip, forecast, spell)
   }
 
   io.write_stdout(output) catch e { return report_error(3, "the output is incomplete: {e}") }
-  if forecast.missed_meals() == 0 { 0 } else { 1 }
+  if forecast.missed_meals() > 0 { return 1 }
+  if spell is some(cold) and cold.meals_at_risk() > 0 { 4 } else { 0 }
 }

@@ -48,6 +48,43 @@ test "each of the owner's hikes gets the report that was asked for" with scenari
   })
 }
 
+test "so does each of the owner's hikes with a margin" with scenarios {
+  (name, options, exit_code) = each(
+    ("spell-weak-canister", "--colder 5", 4),
+    ("spell-short-reserve", "--colder 5", 4),
+    ("spell-daily-margins", "--colder 7", 1),
+  )
+  with_tool(() => {
+    expect run_on(hike_file("{name}.json"), options)
+      == CommandResult { exit_code, stdout: hike_file("{name}.out") }
+  })
+}
+
+test "if no day has a margin above 0, there's no cold spell" with scenarios {
+  with_tool(() => {
+    usual = CommandResult { exit_code: 1, stdout: example_report.utf8_lossy() }
+    expect run_on(example(), "--colder 0") == usual
+    expect run_on(example().replace(`"meals"`, `"colder_c": 0, "meals"`), "--colder 30") == usual
+  })
+}
+
+test "a leg that has its own warning about the reserve doesn't get the cold spell's"
+    with scenarios {
+  name = each("unlit-reserve", "short-reserve")
+  with_tool(() => {
+    result = run_on(hike_file("{name}.json"), "--colder 5")
+    expect result.stdout.lines().last() == hike_file("{name}.out").lines().last()
+  })
+}
+
+test "--steps shows the entered weather, but still exits with 4" with scenarios {
+  with_tool(() => {
+    trip = hike_file("spell-weak-canister.json")
+    expect run_on(trip, "--steps 1 --colder 5")
+      == CommandResult { exit_code: 4, stdout: run_on(trip, "--steps 1").stdout }
+  })
+}
+
 test "--steps has none of the plan's warnings" with scenarios {
   (name, warning) = each(
     ("hot-flame", "overheats"),
@@ -161,17 +198,20 @@ fn with_number(trip: Str, position: Int, number: Str) -> Text {
 
 test "a trip with extreme numbers is refused or forecast, and never crashes" (
   changes: [(u8, u8); 4],
+  margin: Margin,
 ) {
   set_time_limit(120s)
+  colder = each(0, margin)
   var text = example()
   for (position, choice) in changes {
     changed = with_number(text, position, extremes[choice % extremes.size])
-    _ = trip_file.parse(changed) catch _ { continue }
+    _ = trip_file.parse(changed, colder) catch _ { continue }
     text = changed
   }
 
-  trip = trip_file.parse(text)
+  trip = trip_file.parse(text, colder)
   forecast = follow(trip, planner.plan(trip))
-  output = report.describe(trip, forecast) + report.describe_steps(trip, forecast, 5)
+  spell = follow_cold_spell(trip, forecast)
+  output = report.describe(trip, forecast, spell) + report.describe_steps(trip, forecast, 5)
   expect not output.contains("NaN") and not output.contains("inf")
 }

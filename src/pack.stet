@@ -156,6 +156,16 @@ pub fn Pack.attempt(self, gear: Gear, meal: Meal, slot: Size) -> Attempt {
   Attempt { slot, burn, needs_reserve }
 }
 
+// Tries each usable canister.
+pub fn Pack.attempts(self, gear: Gear, meal: Meal) -> List<Attempt> {
+  var attempts = List<Attempt>()
+  for i, slot in @slots {
+    if slot.status is :usable { attempts.push(@attempt(gear, meal, i)) }
+  }
+
+  attempts
+}
+
 // Picks the suggested canister if it can cook the meal, and otherwise the first that can.
 fn Pack.choose(self, gear: Gear, meal: Meal, suggested: Size?) -> Outcome {
   claim @gives(result, gear, meal)

@@ -2,6 +2,7 @@
 import unicode { Align }
 import ./burn { Burn, Gear, Lighting, State, simulate_burn }
 import ./canister { Canister }
+import ./cold_spell { ColdLeg, ColdSpell }
 import ./forecast { Forecast, LegForecast }
 import ./gas { Gas, to_grams }
 import ./meal { Meal }
@@ -11,15 +12,25 @@ import ./trip { Leg, Trip }
 
 const readings_shown = 10
 
-pub fn describe(trip: Trip, forecast: Forecast) -> Text {
+pub fn describe(trip: Trip, forecast: Forecast, spell: ColdSpell? = none) -> Text {
   proved require forecast.is_true_of(trip)
+  proved require if spell is some(cold) {
+    cold.is_true_of(trip, forecast)
+  } else {
+    not trip.has_margin
+  }
 
   meals = trip.legs.sum(leg => leg.meals.size)
   cooked = meals - forecast.missed_meals()
   bought = forecast.legs.sum(leg => leg.bought().size)
   var text = "This plan cooks {cooked.with_commas()} of {meals.with_noun("meal", "meals")}, and buys {canisters(bought)}.\n"
+  if spell is some(cold) {
+    text += "A cold spell puts {cold.meals_at_risk().with_noun("cooked meal", "cooked meals")} at risk.\n"
+  }
+
   for i, leg in trip.legs {
-    text += "\n" + describe_leg(trip.gear, leg, forecast.legs[i], trip.kinds_sold_by(i))
+    text += "\n"
+      + describe_leg(trip.gear, leg, forecast.legs[i], spell?.legs[i], trip.kinds_sold_by(i))
   }
 
   text
@@ -54,7 +65,13 @@ fn indented_table(rows: [List<Text>], alignments: [Align], indent: Str) -> Text 
   unicode.format_table(rows, alignments).lines().map(line => "{indent}{line}\n").join("")
 }
 
-fn describe_leg(gear: Gear, leg: Leg, forecast: LegForecast, kinds_sold: [Size]) -> Text {
+fn describe_leg(
+  gear: Gear,
+  leg: Leg,
+  forecast: LegForecast,
+  cold: ColdLeg?,
+  kinds_sold: [Size],
+) -> Text {
   days = if leg.days == 1 {
     "Day {leg.first_day}"
   } else {
@@ -66,7 +83,8 @@ fn describe_leg(gear: Gear, leg: Leg, forecast: LegForecast, kinds_sold: [Size])
     describe_meals(gear, leg, forecast),
     describe_overheating(gear, leg, forecast),
     describe_misses(gear, leg, forecast, kinds_sold),
-    describe_end(gear, leg, forecast.end),
+    describe_risks(gear, leg, cold),
+    describe_end(gear, leg, forecast.end) + describe_reserve(gear, leg, forecast.end, cold),
   ]
   sections.filter(section => not section.is_empty()).join("\n")
 }
@@ -159,6 +177,22 @@ fn describe_misses(gear: Gear, leg: Leg, forecast: LegForecast, kinds_sold: [Siz
   text
 }
 
+fn describe_risks(gear: Gear, leg: Leg, spell: ColdLeg?) -> Text {
+  cold = spell else return ""
+  var text = ""
+  for i, meal in leg.meals {
+    :at_risk(risk) = cold.outcomes[i] else continue
+    first_c = meal.colder_by(risk.first_degrees).air_c
+    cold_meal = meal.in_cold_spell()
+    text += "  Day {meal.day}, {meal.name}, is at risk from {degrees(first_c)}. At {degrees(cold_meal.air_c)}:\n"
+    for attempt in risk.attempts {
+      text += "    {label(gear, cold.start, attempt.slot)} {verdict(attempt, cold_meal)}\n"
+    }
+  }
+
+  text
+}
+
 fn verdict(attempt: Attempt, meal: Meal) -> Text {
   if attempt.needs_reserve { return "would have to burn some of the reserve" }
   describe_ending(attempt.burn, meal)
@@ -217,10 +251,10 @@ fn describe_end(gear: Gear, leg: Leg, pack: Pack) -> Text {
     text += indented_table(rows, [:left, :right], "    ")
   }
 
-  text + describe_reserve(gear, leg, pack)
+  text
 }
 
-fn describe_reserve(gear: Gear, leg: Leg, pack: Pack) -> Text {
+fn describe_reserve(gear: Gear, leg: Leg, pack: Pack, cold: ColdLeg?) -> Text {
   amount: Text = if pack.reserve > 0 {
     "    Of that, {grams(pack.reserve)} is the reserve\n"
   } else {
@@ -228,12 +262,25 @@ fn describe_reserve(gear: Gear, leg: Leg, pack: Pack) -> Text {
   }
 
   match reserve_state(gear, pack, leg.meals) {
-    :lights => amount
+    :lights => amount + describe_cold_reserve(gear, leg, cold)
     :unlit_for(first) => {
       meal = leg.meals[first]
       amount + "  The reserve wouldn't light for day {meal.day}, {meal.name}\n"
     }
     :short_by(micrograms) => "  The pack is {grams(micrograms)} short of the reserve\n"
+  }
+}
+
+fn describe_cold_reserve(gear: Gear, leg: Leg, spell: ColdLeg?) -> Text {
+  cold = spell else return ""
+  match reserve_state(gear, cold.end, leg.meals.map(meal => meal.in_cold_spell())) {
+    :lights => ""
+    :unlit_for(first) => {
+      meal = leg.meals[first]
+      "  In a cold spell, the reserve wouldn't light for day {meal.day}, {meal.name}\n"
+    }
+    :short_by(micrograms) =>
+      "  In a cold spell, the pack is {grams(micrograms)} short of the reserve\n"
   }
 }
 
