@@ -15,8 +15,11 @@ pub data Purchase { leg: Size, position: Size }
 pub type Source = packed(Size) | bought(Purchase)
 pub data MealId { leg: Size, meal: Size }
 
+pub type Weather = entered | cold
+
 pub data Held {
   canister: Canister,
+  cold: Canister? = none,  // Once it's been lit in a cold spell, this has that spell's gas.
   source: Source,
   next_leg: Size,  // This is the first leg that it hasn't been carried on.
   meals: List<MealId> = [],
@@ -29,9 +32,17 @@ pub data Draft {
   held: List<Frozen<Held>>,
   retired: Frozen<List<Frozen<Held>>>,  // No later meal will use these.
   missed: Int = 0,
+  at_risk: Int = 0,
   unlit: Int = 0,  // This counts the meals for which the reserve was meant to light, and doesn't.
   gram_days: Int = 0,
   purchases: Int = 0,
+
+  // The leg has to end with this much cold-spell gas, or a meal that counts as safe burned reserve.
+  cold_floor: Int = 0,
+}
+
+pub fn Held.canister_in(self, weather: Weather) -> read Canister {
+  if weather is :cold and @cold is some(cold) { cold } else { @canister }
 }
 
 pub fn Held.is_carried_on(self, leg: Size) -> Bool { @next_leg > leg }
@@ -106,11 +117,13 @@ pub fn Draft.has_booking(self, meal: MealId) -> Bool {
   @held.any(held => held.booked.first() == meal)
 }
 
-pub fn Draft.gas_where(self, counts: fn(Held) -> Bool) -> Int {
-  @held.sum(held => if counts(held.value) { held.canister.gas.total() } else { 0 })
+pub fn Draft.gas_where(self, weather: Weather, counts: fn(Held) -> Bool) -> Int {
+  @held.sum(held => if counts(held.value) { held.canister_in(weather).gas.total() } else { 0 })
 }
 
-pub fn Draft.gas_carried_on(self, leg: Size) -> Int { @gas_where(held => held.is_carried_on(leg)) }
+pub fn Draft.gas_carried_on(self, leg: Size, weather: Weather = :entered) -> Int {
+  @gas_where(weather, held => held.is_carried_on(leg))
+}
 
 // Returns the kind and the rough level of each canister that's carried on `leg`.
 pub fn Draft.load_on(self, leg: Size) -> List<(Size, Int)> {
@@ -139,6 +152,19 @@ pub fn Draft.cook(edit self, index: Size, meal: MealId, left: Gas) {
     held.meals.push(meal)
     held.booked.retain(booked => booked != meal)
   })
+}
+
+// Follows a meal through the cold spell. This comes before `cook`, while a new canister is full.
+pub fn Draft.cook_in_cold(edit self, trip: Trip, index: Size, left: Gas, is_safe: Bool) {
+  before = @held[index].canister_in(:cold)
+  if is_safe {
+    @cold_floor = trip.pack.reserve
+  } else {
+    @at_risk += 1
+    @cold_floor -= before.gas.total() - left.total()
+  }
+
+  @held[index].edit_value(held => held.cold = Canister { kind: held.canister.kind, gas: left })
 }
 
 pub fn Draft.retire_where(edit self, is_spent: fn(Held) -> Bool) {

@@ -52,6 +52,8 @@ test "so does each of the owner's hikes with a margin" with scenarios {
   (name, options, exit_code) = each(
     ("spell-weak-canister", "--colder 5", 4),
     ("spell-short-reserve", "--colder 5", 4),
+    ("spell-buys-winter-gas", "--colder 5", 0),
+    ("spell-unlit-reserve", "", 0),
     ("spell-daily-margins", "--colder 7", 1),
   )
   with_tool(() => {
@@ -77,11 +79,13 @@ test "a leg that has its own warning about the reserve doesn't get the cold spel
   })
 }
 
-test "--steps shows the entered weather, but still exits with 4" with scenarios {
+test "--steps shows this plan in the entered weather, and has its exit code" with scenarios {
   with_tool(() => {
     trip = hike_file("spell-weak-canister.json")
     expect run_on(trip, "--steps 1 --colder 5")
       == CommandResult { exit_code: 4, stdout: run_on(trip, "--steps 1").stdout }
+    expect run_on(hike_file("spell-buys-winter-gas.json"), "--colder 5 --steps 2")
+      == CommandResult { exit_code: 0, stdout: hike_file("spell-buys-winter-gas-day-2.out") }
   })
 }
 

@@ -4,7 +4,8 @@
 import parallel
 import ./burn { Gear, simulate_burn }
 import ./canister { Canister }
-import ./draft { Draft, Held, MealId, offers }
+import ./cold_spell { follow_cold_spell }
+import ./draft { Draft, Held, MealId, Weather, offers }
 import ./forecast { LegPlan, follow }
 import ./gas { Gas, to_grams }
 import ./meal { Meal }
@@ -69,9 +70,28 @@ fn lighting_goals(trip: Trip, leg: Size) -> LightingGoals {
 
 pub fn plan(trip: Trip) -> List<LegPlan> { best_draft(trip, beam_width).to_plans(trip) }
 
+// Guarding against the cold could use up gas that a later meal needs. So the trip is first planned
+// with no margin, and any other plan has to do better than that.
+fn best_draft(trip: Trip, width: Int) -> Draft {
+  // Asking for a margin never costs her a meal.
+  claim follow(trip, result.to_plans(trip)).missed_meals()
+    <= follow(trip, usual_draft(trip.without_margin(), width).to_plans(trip)).missed_meals()
+
+  usual = usual_draft(trip.without_margin(), width)
+  if not trip.has_margin { return usual }
+  usual_rank = rank(trip, usual)
+  if usual_rank is (_, 0, _, _, _) { return usual }
+  var guarded = search(trip, :reserve_that_lights, width)
+  if guarded.missed > usual.missed {
+    guarded = complete(trip, Draft.repeating(trip, usual), :reserve_that_lights, width)
+  }
+
+  if rank(trip, guarded) < usual_rank { guarded } else { usual }
+}
+
 // Aiming for a reserve that lights could crowd out a draft that goes on to cook more. So the first
 // search pays it no heed, and any second one has to do better than that.
-fn best_draft(trip: Trip, width: Int) -> Draft {
+fn usual_draft(trip: Trip, width: Int) -> Draft {
   // She never goes without a meal just so that her reserve will light.
   claim follow(trip, result.to_plans(trip)).missed_meals()
     <= follow(trip, search(trip, :any_reserve, width).to_plans(trip)).missed_meals()
@@ -100,9 +120,10 @@ fn meets_lighting_goals(trip: Trip, draft: Draft) -> Bool {
 }
 
 // The better of two finished drafts has the lower rank.
-fn rank(trip: Trip, draft: Draft) -> (Int, Int, Int, Int) {
+fn rank(trip: Trip, draft: Draft) -> (Int, Int, Int, Int, Int) {
   forecast = follow(trip, draft.to_plans(trip))
-  (forecast.missed_meals(), forecast.unlit_meals(trip), draft.gram_days, draft.purchases)
+  at_risk = if trip.has_margin { follow_cold_spell(trip, forecast).meals_at_risk() } else { 0 }
+  (forecast.missed_meals(), at_risk, forecast.unlit_meals(trip), draft.gram_days, draft.purchases)
 }
 
 // A search that favors light drafts can use up her own canisters long before the meals that nothing
@@ -121,7 +142,11 @@ fn complete(trip: Trip, take start: Draft, aim: Aim, width: Int) -> Draft {
   var drafts: List<Draft> = [start]
   for leg in 0..trip.legs.size {
     stage = Stage(trip, leg, aim, volatilities, width)
-    for edit draft in drafts { draft.retire_where(held => stage.is_spent(held)) }
+    for edit draft in drafts {
+      draft.retire_where(held => stage.is_spent(held))
+      draft.cold_floor = 0
+    }
+
     for meal in 0..trip.legs[leg].meals.size { drafts = stage.serve(drafts, meal) }
     drafts = stage.cover_reserve(drafts)
   }
@@ -176,54 +201,102 @@ fn Stage.is_spent(self, held: Held) -> Bool {
   })
 }
 
-// Branches each draft on every canister, held or new, that can cook the meal.
+// What a canister would have left after a meal that it can cook.
+data Trial {
+  left: Gas,
+  cold_left: Gas? = none,     // This is none if it fails in the cold spell, or there's no spell.
+  left_at_risk: Gas? = none,  // This is none if the meal can't be at risk.
+}
+
+// The key is a held canister, and its cold-spell gas.
+type Trials = Map<(Canister, Canister?), Trial>
+
+// Branches each draft on every canister, held or new, that can cook the meal. It takes no risk that
+// a new canister would avoid.
 fn Stage.serve(self, drafts: [Draft], meal: Size) -> List<Draft> {
   meals = @trip.legs[@leg].meals
-  gas_left = @try_each_canister(drafts, meals[meal])
+  trials = @try_each_canister(drafts, meals[meal])
+  can_buy_safety = @offers.any(offer => trials.get((offer.canister, none))?.cold_left is not none)
   id = MealId { leg: @leg, meal }
   var branches = List<Draft>()
   for draft in drafts {
-    count_before = branches.size
-    is_booked = draft.has_booking(id)
-    @for_each_choice(
-      draft,
-      held => {
-        (if is_booked { held.booked.first() == id } else { held.is_free_on(@leg) })
-          and gas_left.get(held.canister) is some(left)
-          and @can_spare(draft, held.canister.gas.total() - left.total())
-      },
-      (take branch, index) => {
-        left = gas_left.get(branch.held[index].canister) else panic("it was chosen for that")
-        branch.cook(index, id, left)
-        branches.push(branch)
-      },
-    )
+    ways = if draft.has_booking(id) {
+      @ways_to_cook(draft, id, trials, (held, _) => held.booked.first() == id)
+    } else {
+      @ways_to_cook(draft, id, trials, (held, trial) => {
+        held.is_free_on(@leg) and (not can_buy_safety or trial.cold_left is not none)
+      })
+    }
 
-    if branches.size == count_before { branches.push(Draft { ..draft, missed: draft.missed + 1 }) }
+    if ways.is_empty() { branches.push(Draft { ..draft, missed: draft.missed + 1 }) }
+    branches.append(ways)
   }
 
   @most_promising(branches, meals[meal + 1..])
 }
 
-// Maps each canister that can cook the meal to what it would have left. Most drafts have most of
+// Returns a branch of the draft for each allowed canister that can cook the meal.
+fn Stage.ways_to_cook(
+  self,
+  draft: Draft,
+  id: MealId,
+  trials: Trials,
+  is_allowed: fn(Held, Trial) -> Bool,
+) -> List<Draft> {
+  var branches = List<Draft>()
+  @for_each_choice(
+    draft,
+    held => trials.get((held.canister, held.cold)) is some(trial)
+      and is_allowed(held, trial)
+      and @can_spare(draft, :entered, held, trial.left),
+    (take branch, index) => {
+      held = branch.held[index]
+      trial = trials.get((held.canister, held.cold)) else panic("it was chosen for that")
+      if trial.cold_left is some(left) and @can_spare(draft, :cold, held.value, left) {
+        branch.cook_in_cold(@trip, index, left, is_safe: true)
+      } else if trial.left_at_risk is some(left) {
+        branch.cook_in_cold(@trip, index, left, is_safe: false)
+      }
+
+      branch.cook(index, id, trial.left)
+      branches.push(branch)
+    },
+  )
+
+  branches
+}
+
+// Tries the meal on each canister that's held or on offer. Most drafts have most of
 // their canisters in common, so this simulates far fewer burns than there are branches.
-fn Stage.try_each_canister(self, drafts: [Draft], meal: Meal) -> Map<Canister, Gas> {
-  var canisters = Set.of(@offers.map(offer => offer.canister))
+fn Stage.try_each_canister(self, drafts: [Draft], meal: Meal) -> Trials {
+  var canisters = Set.of(@offers.map(offer => (offer.canister, offer.cold)))
   for draft in drafts {
-    for held in draft.held { canisters.add(held.canister) }
+    for held in draft.held { canisters.add((held.canister, held.cold)) }
   }
 
-  results = parallel.map(canisters.keys(), canister => {
-    gas_after(@trip.gear, canister, meal).map(left => (canister, left))
+  results = parallel.map(canisters.keys(), key => {
+    @try_canister(key.0, key.1 else key.0, meal).map(trial => (key, trial))
   })
 
   Map.of_pairs(results.filter_map(pair => pair))
 }
 
+// Returns none if the canister can't cook the meal in the entered weather.
+fn Stage.try_canister(self, canister: Canister, cold: Canister, meal: Meal) -> Trial? {
+  var trial = Trial { left: try gas_after(@trip.gear, canister, meal) }
+  if not @trip.has_margin { return trial }
+  trial.cold_left = gas_after(@trip.gear, cold, meal.in_cold_spell())
+  if trial.cold_left is none or not @has_passed_shop {
+    trial.left_at_risk = simulate_burn(@trip.gear, cold, meal).left
+  }
+
+  trial
+}
+
 // Once there's been a shop, `cover_reserve` can make up the reserve in hindsight.
-fn Stage.can_spare(self, draft: Draft, micrograms: Int) -> Bool {
-  @has_passed_shop
-    or draft.held.sum(held => held.canister.gas.total()) - micrograms >= @trip.pack.reserve
+fn Stage.can_spare(self, draft: Draft, weather: Weather, held: Held, left: Gas) -> Bool {
+  used = held.canister_in(weather).gas.total() - left.total()
+  @has_passed_shop or draft.gas_where(weather, _ => true) - used >= @trip.pack.reserve
 }
 
 // For each suitable canister that's held or on offer, passes `add` a copy of the draft that carries
@@ -256,7 +329,7 @@ fn Stage.lights_for(self, held: Held, meal: Meal) -> Bool {
 
 // Says whether the reserve would light for the meal, if the draft carried all that it holds.
 fn Stage.holds_reserve_for(self, draft: Draft, meal: Meal) -> Bool {
-  draft.gas_where(held => @lights_for(held, meal)) >= @trip.pack.reserve
+  draft.gas_where(:entered, held => @lights_for(held, meal)) >= @trip.pack.reserve
 }
 
 // Counts the goals that the draft no longer has the gas to meet.
@@ -277,7 +350,7 @@ fn Stage.save_reserve(self, edit draft: Draft) {
 
 // Returns how much more gas that lights for the meal the draft has to carry, to make the reserve.
 fn Stage.lacks_for(self, draft: Draft, meal: Meal) -> Int {
-  carried = draft.gas_where(held => held.is_carried_on(@leg) and @lights_for(held, meal))
+  carried = draft.gas_where(:entered, held => held.is_carried_on(@leg) and @lights_for(held, meal))
   max(@trip.pack.reserve - carried, 0)
 }
 
@@ -300,7 +373,9 @@ fn Stage.cover_reserve(self, take drafts: List<Draft>) -> List<Draft> {
     for draft in drafts {
       count_before = branches.size
       goal = @open_goal(draft)
-      if goal is not none or draft.gas_carried_on(@leg) < @trip.pack.reserve {
+      is_short = draft.gas_carried_on(@leg) < @trip.pack.reserve
+        or draft.gas_carried_on(@leg, :cold) < draft.cold_floor
+      if goal is not none or is_short {
         @for_each_choice(
           draft,
           held => not held.is_carried_on(@leg)

@@ -1,7 +1,9 @@
 import random
 import ./forecast { Forecast, follow }
 import ./pack { Pack, Slot }
-import ./samples { blend, full, large, leg_with, sample_gear, summer, tea, usable, winter }
+import ./samples {
+  blend, full, large, leg_with, sample_gear, summer, tea, usable, winter, with_margin,
+}
 import ./trip { Leg }
 
 fn trip_with(packed: List<Size>, reserve_g: Int, legs: List<Leg>) -> Trip {
@@ -141,6 +143,7 @@ fn expect_borne_out(trip: Trip, draft: Draft) {
   forecast = follow(trip, plans)
   (missed, _, gram_days) = score(trip, forecast)
   expect (missed, gram_days) == (draft.missed, draft.gram_days)
+  expect follow_cold_spell(trip, forecast).meals_at_risk() == draft.at_risk
   for i, leg in forecast.legs {
     expect plans[i].suggestions == leg.outcomes.map(outcome => if outcome is :cooked(chosen) {
       some(chosen.slot)
@@ -258,8 +261,8 @@ test "repeating a draft's use of her canisters loses no meal, and no lit reserve
   trip = trip_with_warm_spells(seed)
   first = search(trip, :any_reserve, 2)
   second = complete(trip, Draft.repeating(trip, first), :reserve_that_lights, 2)
-  (missed, unlit, _, _) = rank(trip, second)
-  expect (missed, unlit) <= (first.missed, rank(trip, first).1)
+  (missed, _, unlit, _, _) = rank(trip, second)
+  expect (missed, unlit) <= (first.missed, rank(trip, first).2)
   expect_borne_out(trip, second)
 }
 
@@ -334,4 +337,59 @@ test "with a shop, it carries as little as trying every purchase does" {
   meals = random_trip(u64(each(0..8)), 1, 3).legs[0].meals
   trip = trip_with([], 60, [leg_with([winter, summer, large], meals)])
   expect score(trip, forecast_for(trip)) == best_score(trip, 3)
+}
+
+fn meals_at_risk(trip: Trip, plans: [LegPlan]) -> Int {
+  follow_cold_spell(trip, follow(trip, plans)).meals_at_risk()
+}
+
+test "stronger gas is bought at an earlier shop to take a meal out of risk" {
+  legs = [leg_with([winter, summer], []), leg_with([summer], [tea(100.0, 8.0)])]
+  expect kinds_bought(forecast_for(trip_with([], 0, legs))) == [[], [summer]]
+  trip = with_margin(trip_with([], 0, legs), 5)
+  expect kinds_bought(forecast_for(trip)) == [[winter], []] and meals_at_risk(trip, plan(trip)) == 0
+}
+
+test "more gas is bought, or kept, if colder snow would burn the reserve" {
+  snow = Meal { ..tea(0.0, -1.0), snow_to_melt_g: 490.0 }
+  base = if each(true, false) {
+    trip_with([], 94, [leg_with([winter], [snow])])
+  } else {
+    trip_with([winter, summer], 94, [leg_with([], [snow])])
+  }
+
+  (margin, carried) = each((0, 1), (5, 2))
+  trip = with_margin(base, margin)
+  expect forecast_for(trip).legs[0].start.slots.count(slot => slot.status is :usable) == carried
+  expect meals_at_risk(trip, plan(trip)) == 0
+}
+
+// Gives each meal its own margin, and turns some of the water to snow.
+fn with_random_margins(take trip: Trip, seed: u64) -> Trip {
+  var rng = random.new(~seed)
+  trip.has_margin = true
+  for edit leg in trip.legs {
+    for edit meal in leg.meals {
+      meal.colder_c = rng.below(13)
+      if meal.air_c < 0.0 and rng.below(2) == 0 {
+        meal.snow_to_melt_g = replace(edit meal.water_ml, 0.0)
+      }
+    }
+  }
+
+  trip
+}
+
+test "the cold spell bears out what the planner expected" (seed: u64) {
+  trip = with_random_margins(random_trip(seed, 3, 4), seed)
+  expect_borne_out(trip, search(trip, :reserve_that_lights, 3))
+}
+
+test "it also does when the reserve is within a gram of being burned" {
+  snow = Meal { ..tea(0.0, -1.0), snow_to_melt_g: 490.0 }
+  legs = [leg_with([], [snow, tea(100.0, -18.0)]), leg_with([], [snow])]
+  reserve = each(86, 92, 93, 186, 192, 193) * 1_000_000 + each(0..10) * 100_000
+  pack = Pack([usable(winter), usable(summer)], reserve)
+  trip = with_margin(Trip { gear: sample_gear, pack, legs }, 8)
+  expect_borne_out(trip, search(trip, :reserve_that_lights, 3))
 }

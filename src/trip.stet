@@ -22,6 +22,11 @@ pub data Trip {
   has_margin: Bool = false,  // Some day might be colder, though it needn't have a meal.
 }
 
+pub fn Trip.without_margin(self) -> Trip {
+  legs = @legs.map(leg => Leg { ..leg, meals: leg.meals.map(meal => Meal { ..meal, colder_c: 0 }) })
+  Trip { ..self, legs, has_margin: false }
+}
+
 // Returns each kind that's sold at the start of `leg` or of an earlier one, in the trip's order.
 pub fn Trip.kinds_sold_by(self, leg: Size) -> List<Size> {
   var kinds = List<Size>()
