@@ -3,6 +3,7 @@ import ./burn { Burn, Gear, simulate_burn }
 import ./forecast { Forecast, LegForecast }
 import ./meal { Meal }
 import ./pack { Attempt, Outcome, Pack }
+import ./reserve { reserve_lights }
 import ./trip { Leg, Trip }
 
 pub data Risk {
@@ -21,6 +22,18 @@ pub data ColdSpell { legs: List<ColdLeg> }
 
 pub fn ColdSpell.meals_at_risk(self) -> Int {
   @legs.sum(leg => leg.outcomes.count(outcome => outcome is :at_risk(_)))
+}
+
+// Counts the meals for which the reserve wouldn't light.
+pub fn ColdSpell.unlit_meals(self, trip: Trip) -> Int {
+  var count = 0
+  for i, leg in @legs {
+    count += trip.legs[i].meals.count(
+      meal => not reserve_lights(trip.gear, leg.end, meal.in_cold_spell())
+    )
+  }
+
+  count
 }
 
 // Says that `outcome` is what the cold spell makes of a meal that the plan has as `planned`.

@@ -17,6 +17,10 @@ pub data MealId { leg: Size, meal: Size }
 
 pub type Weather = entered | cold
 
+// These come ahead of weight: the meals that are missed, those at risk, those for which the reserve
+// wouldn't light, and those for which it wouldn't in the cold spell.
+pub type Losses = (Int, Int, Int, Int)
+
 pub data Held {
   canister: Canister,
   cold: Canister? = none,  // Once it's been lit in a cold spell, this has that spell's gas.
@@ -34,6 +38,7 @@ pub data Draft {
   missed: Int = 0,
   at_risk: Int = 0,
   unlit: Int = 0,  // This counts the meals for which the reserve was meant to light, and doesn't.
+  cold_unlit: Int = 0,
   gram_days: Int = 0,
   purchases: Int = 0,
 
@@ -112,6 +117,8 @@ fn Draft.book(edit self, index: Size, meals: [MealId], free_from_leg: Size) {
     held.free_from_leg = free_from_leg
   })
 }
+
+pub fn Draft.losses(self) -> Losses { (@missed, @at_risk, @unlit, @cold_unlit) }
 
 pub fn Draft.has_booking(self, meal: MealId) -> Bool {
   @held.any(held => held.booked.first() == meal)

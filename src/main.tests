@@ -53,6 +53,7 @@ test "so does each of the owner's hikes with a margin" with scenarios {
     ("spell-weak-canister", "--colder 5", 4),
     ("spell-short-reserve", "--colder 5", 4),
     ("spell-buys-winter-gas", "--colder 5", 0),
+    ("spell-replaces-pack", "--colder 6", 0),
     ("spell-unlit-reserve", "", 0),
     ("spell-daily-margins", "--colder 7", 1),
   )

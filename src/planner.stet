@@ -1,11 +1,12 @@
-// Searches for the plan that cooks the most meals, then has a reserve that lights for the most,
-// then carries the least, then buys the fewest canisters. It's a beam search: each meal branches
-// every draft, and the most promising are kept.
+// Searches for the plan that cooks the most meals, then has the fewest at risk, then has a reserve
+// that lights for the most, in the entered weather and then in the cold spell, then carries the
+// least, then buys the fewest canisters. It's a beam search: each meal branches every draft, and
+// the most promising are kept.
 import parallel
 import ./burn { Gear, simulate_burn }
 import ./canister { Canister }
 import ./cold_spell { follow_cold_spell }
-import ./draft { Draft, Held, MealId, Weather, offers }
+import ./draft { Draft, Held, Losses, MealId, Weather, offers }
 import ./forecast { LegPlan, follow }
 import ./gas { Gas, to_grams }
 import ./meal { Meal }
@@ -31,8 +32,11 @@ type Stage {
   width: Int,
 }
 
-// The meals of a leg for which the reserve is meant to light, by where that gas can come from.
-data LightingGoals { from_shop: List<Meal> = [], from_pack: List<Meal> = [] }
+// The reserve is meant to light for this meal, which has the air of `weather`.
+data Goal { meal: Meal, weather: Weather }
+
+// A leg's goals, by where the gas for them can come from.
+data LightingGoals { from_shop: List<Goal> = [], from_pack: List<Goal> = [] }
 
 fn Stage.new(trip: Trip, leg: Size, aim: Aim, volatilities: [F64], width: Int) -> Stage {
   on_sale = offers(trip, leg)
@@ -56,12 +60,18 @@ fn Stage.new(trip: Trip, leg: Size, aim: Aim, volatilities: [F64], width: Int) -
 // gas and for the pack that she starts with.
 fn lighting_goals(trip: Trip, leg: Size) -> LightingGoals {
   on_sale = offers(trip, leg)
+  meals = trip.legs[leg].meals
+  var wanted = meals.map(meal => Goal { meal, weather: :entered })
+  if trip.has_margin {
+    wanted.append(meals.map(meal => Goal { meal: meal.in_cold_spell(), weather: :cold }))
+  }
+
   var goals = LightingGoals {}
-  for meal in trip.legs[leg].meals {
-    if on_sale.any(offer => trip.gear.lights_for(offer.canister, meal)) {
-      goals.from_shop.push(meal)
-    } else if reserve_lights(trip.gear, trip.pack, meal) {
-      goals.from_pack.push(meal)
+  for goal in wanted {
+    if on_sale.any(offer => trip.gear.lights_for(offer.canister, goal.meal)) {
+      goals.from_shop.push(goal)
+    } else if reserve_lights(trip.gear, trip.pack, goal.meal) {
+      goals.from_pack.push(goal)
     }
   }
 
@@ -80,7 +90,7 @@ fn best_draft(trip: Trip, width: Int) -> Draft {
   usual = usual_draft(trip.without_margin(), width)
   if not trip.has_margin { return usual }
   usual_rank = rank(trip, usual)
-  if usual_rank is (_, 0, _, _, _) { return usual }
+  if usual_rank.0 is (_, 0, 0, 0) { return usual }
   var guarded = search(trip, :reserve_that_lights, width)
   if guarded.missed > usual.missed {
     guarded = complete(trip, Draft.repeating(trip, usual), :reserve_that_lights, width)
@@ -111,8 +121,8 @@ fn usual_draft(trip: Trip, width: Int) -> Draft {
 fn meets_lighting_goals(trip: Trip, draft: Draft) -> Bool {
   for i, leg in follow(trip, draft.to_plans(trip)).legs {
     goals = lighting_goals(trip, i)
-    for meal in goals.from_shop + goals.from_pack {
-      if not reserve_lights(trip.gear, leg.end, meal) { return false }
+    for goal in goals.from_shop + goals.from_pack {
+      if not reserve_lights(trip.gear, leg.end, goal.meal) { return false }
     }
   }
 
@@ -120,10 +130,17 @@ fn meets_lighting_goals(trip: Trip, draft: Draft) -> Bool {
 }
 
 // The better of two finished drafts has the lower rank.
-fn rank(trip: Trip, draft: Draft) -> (Int, Int, Int, Int, Int) {
+fn rank(trip: Trip, draft: Draft) -> (Losses, Int, Int) {
   forecast = follow(trip, draft.to_plans(trip))
-  at_risk = if trip.has_margin { follow_cold_spell(trip, forecast).meals_at_risk() } else { 0 }
-  (forecast.missed_meals(), at_risk, forecast.unlit_meals(trip), draft.gram_days, draft.purchases)
+  (at_risk, cold_unlit) = if trip.has_margin {
+    spell = follow_cold_spell(trip, forecast)
+    (spell.meals_at_risk(), spell.unlit_meals(trip))
+  } else {
+    (0, 0)
+  }
+
+  losses = (forecast.missed_meals(), at_risk, forecast.unlit_meals(trip), cold_unlit)
+  (losses, draft.gram_days, draft.purchases)
 }
 
 // A search that favors light drafts can use up her own canisters long before the meals that nothing
@@ -131,9 +148,9 @@ fn rank(trip: Trip, draft: Draft) -> (Int, Int, Int, Int, Int) {
 // for those meals.
 fn search(trip: Trip, aim: Aim, width: Int) -> Draft {
   lightest = complete(trip, Draft(trip), aim, width)
-  if lightest.missed == 0 and lightest.unlit == 0 { return lightest }
+  if lightest.losses() == (0, 0, 0, 0) { return lightest }
   rationed = ration(trip, aim)
-  if (lightest.missed, lightest.unlit) <= (rationed.missed, rationed.unlit) { return lightest }
+  if lightest.losses() <= rationed.losses() { return lightest }
   complete(trip, Draft.booked_as(trip, rationed), aim, width)
 }
 
@@ -323,49 +340,56 @@ fn Stage.for_each_choice(
   }
 }
 
-fn Stage.lights_for(self, held: Held, meal: Meal) -> Bool {
-  @trip.gear.lights_for(held.canister, meal)
+fn Stage.lights_for(self, held: Held, goal: Goal) -> Bool {
+  @trip.gear.lights_for(held.canister_in(goal.weather), goal.meal)
 }
 
-// Says whether the reserve would light for the meal, if the draft carried all that it holds.
-fn Stage.holds_reserve_for(self, draft: Draft, meal: Meal) -> Bool {
-  draft.gas_where(:entered, held => @lights_for(held, meal)) >= @trip.pack.reserve
+// Says whether the goal would be met, if the draft carried all that it holds.
+fn Stage.holds_reserve_for(self, draft: Draft, goal: Goal) -> Bool {
+  draft.gas_where(goal.weather, held => @lights_for(held, goal)) >= @trip.pack.reserve
 }
 
-// Counts the goals that the draft no longer has the gas to meet.
-fn Stage.lost_goals(self, draft: Draft) -> Int {
-  @goals.from_pack.count(meal => not @holds_reserve_for(draft, meal))
+// Charges the draft for the goals that it no longer has the gas to meet.
+fn Stage.count_lost_goals(self, edit draft: Draft) {
+  for goal in @goals.from_pack {
+    if @holds_reserve_for(draft, goal) { continue }
+    match goal.weather {
+      :entered => draft.unlit += 1
+      :cold => draft.cold_unlit += 1
+    }
+  }
 }
 
 // Ends a leg of the ration, by saving each canister that helps to meet one of its goals.
 fn Stage.save_reserve(self, edit draft: Draft) {
-  draft.unlit += @lost_goals(draft)
-  met = @goals.from_pack.filter(meal => @holds_reserve_for(draft, meal))
+  @count_lost_goals(edit draft)
+  met = @goals.from_pack.filter(goal => @holds_reserve_for(draft, goal))
   for edit held in draft.held {
-    if met.any(meal => @lights_for(held.value, meal)) {
+    if met.any(goal => @lights_for(held.value, goal)) {
       held.edit_value(saved => saved.free_from_leg = @leg + 1)
     }
   }
 }
 
-// Returns how much more gas that lights for the meal the draft has to carry, to make the reserve.
-fn Stage.lacks_for(self, draft: Draft, meal: Meal) -> Int {
-  carried = draft.gas_where(:entered, held => held.is_carried_on(@leg) and @lights_for(held, meal))
+// Returns how much more gas that lights the draft has to carry, to meet the goal.
+fn Stage.lacks_for(self, draft: Draft, goal: Goal) -> Int {
+  carried =
+    draft.gas_where(goal.weather, held => held.is_carried_on(@leg) and @lights_for(held, goal))
   max(@trip.pack.reserve - carried, 0)
 }
 
-// Returns a meal for which the reserve doesn't light, but would with more canisters.
-fn Stage.open_goal(self, draft: Draft) -> read Meal? {
-  @goals.from_shop.first_where(meal => @lacks_for(draft, meal) > 0)
+// Returns a goal that isn't met, but would be with more canisters.
+fn Stage.open_goal(self, draft: Draft) -> read Goal? {
+  @goals.from_shop.first_where(goal => @lacks_for(draft, goal) > 0)
     else @goals.from_pack.first_where(
-      meal => @lacks_for(draft, meal) > 0 and @holds_reserve_for(draft, meal)
+      goal => @lacks_for(draft, goal) > 0 and @holds_reserve_for(draft, goal)
     )
 }
 
 // Adds canisters to each draft until it ends the leg with the reserve, and that lights for as many
 // of the goals as it can, or until there are none to add.
 fn Stage.cover_reserve(self, take drafts: List<Draft>) -> List<Draft> {
-  for edit draft in drafts { draft.unlit += @lost_goals(draft) }
+  for edit draft in drafts { @count_lost_goals(edit draft) }
 
   var finished = List<Draft>()
   while not drafts.is_empty() {
@@ -379,7 +403,7 @@ fn Stage.cover_reserve(self, take drafts: List<Draft>) -> List<Draft> {
         @for_each_choice(
           draft,
           held => not held.is_carried_on(@leg)
-            and (goal.map(meal => @lights_for(held, meal)) else true),
+            and (goal.map(open => @lights_for(held, open)) else true),
           (take branch, _) => branches.push(branch),
         )
       }
@@ -411,7 +435,7 @@ fn Stage.gas_needed_g(self, meals: [Meal]) -> F64 {
   best_kj_g = gear.fuels.max_by(fuel => fuel.heating_value_kj_g)?.heating_value_kj_g
     else panic("a trip has a fuel")
   pot_j_g = best_kj_g * 1000.0 * gear.stove.efficiency_percent / 100.0
-  meals.sum(meal => meal.heat_needed_j()) / pot_j_g + to_grams(@trip.pack.reserve)
+  meals.sum(meal => meal.in_cold_spell().heat_needed_j()) / pot_j_g + to_grams(@trip.pack.reserve)
 }
 
 // Returns the fewest gram-days that one more gram of gas could cost, or 0 if none is on offer.
@@ -428,19 +452,17 @@ type Ranked { draft: Draft, gram_days: F64, strength: F64 }
 fn Stage.most_promising(self, take drafts: List<Draft>, meals_to_come: [Meal]) -> List<Draft> {
   needed_g = @gas_needed_g(meals_to_come)
   cost_per_gram = @cost_per_gram()
-  coldest_goal = (@goals.from_shop + @goals.from_pack).min_by(meal => meal.lit_at_c())
+  coldest_goal = (@goals.from_shop + @goals.from_pack).min_by(goal => goal.meal.lit_at_c())
   var ranking = List<Ranked>()
   for draft in take drafts {
-    lacking = coldest_goal.map(meal => @lacks_for(draft, meal)) else 0
-    short_g = max(needed_g - to_grams(draft.gas_carried_on(@leg)), to_grams(lacking))
+    lacking = coldest_goal.map(goal => @lacks_for(draft, goal)) else 0
+    short_g = max(needed_g - to_grams(draft.gas_carried_on(@leg, :cold)), to_grams(lacking))
     gram_days = F64(draft.gram_days) + short_g * cost_per_gram
     strength = @strength(draft)
     ranking.push(Ranked { draft, gram_days, strength })
   }
 
-  ranking.sort_by(
-    row => (row.draft.missed, row.draft.unlit, row.gram_days, row.draft.purchases, -row.strength)
-  )
+  ranking.sort_by(row => (row.draft.losses(), row.gram_days, row.draft.purchases, -row.strength))
 
   var varied = List<Draft>(), similar = List<Draft>()
   var strengths_by_load = Map<List<(Size, Int)>, List<F64>>()

@@ -261,8 +261,8 @@ test "repeating a draft's use of her canisters loses no meal, and no lit reserve
   trip = trip_with_warm_spells(seed)
   first = search(trip, :any_reserve, 2)
   second = complete(trip, Draft.repeating(trip, first), :reserve_that_lights, 2)
-  (missed, _, unlit, _, _) = rank(trip, second)
-  expect (missed, unlit) <= (first.missed, rank(trip, first).2)
+  (missed, _, unlit, _) = rank(trip, second).0
+  expect (missed, unlit) <= (first.missed, rank(trip, first).0.2)
   expect_borne_out(trip, second)
 }
 
@@ -311,15 +311,22 @@ fn sequences(base: Int, length: Int) -> List<List<Size>> {
   List.filled_by(base.pow(length), n => List.filled_by(length, i => Size(n / base.pow(i) % base)))
 }
 
+// Puts what the cold spell costs in its place in the score.
+fn full_score(trip: Trip, forecast: Forecast) -> (Losses, Int) {
+  (missed, unlit, gram_days) = score(trip, forecast)
+  spell = follow_cold_spell(trip, forecast)
+  ((missed, spell.meals_at_risk(), unlit, spell.unlit_meals(trip)), gram_days)
+}
+
 // Tries every plan for a trip of one leg that leaves nothing behind.
-fn best_score(trip: Trip, max_purchases: Int) -> (Int, Int, Int) {
+fn best_score(trip: Trip, max_purchases: Int) -> (Losses, Int) {
   leg = trip.legs[0]
-  var scores = List<(Int, Int, Int)>()
+  var scores = List<(Losses, Int)>()
   for count in 0..=max_purchases {
     for buy in sequences(leg.stop?.sells.size else 0, count).filter(picks => picks.is_sorted()) {
       for slots in sequences(trip.pack.slots.size + count, leg.meals.size) {
         forecast = follow(trip, [LegPlan { buy, suggestions: slots.map(slot => some(slot)) }])
-        scores.push(score(trip, forecast))
+        scores.push(full_score(trip, forecast))
       }
     }
   }
@@ -330,13 +337,13 @@ fn best_score(trip: Trip, max_purchases: Int) -> (Int, Int, Int) {
 test "with a fixed pack, it cooks as many meals as trying every choice does" {
   meals = random_trip(u64(each(0..12)), 1, 5).legs[0].meals
   trip = trip_with([winter, summer], 100, [leg_with(none, meals)])
-  expect score(trip, forecast_for(trip)) == best_score(trip, 0)
+  expect full_score(trip, forecast_for(trip)) == best_score(trip, 0)
 }
 
 test "with a shop, it carries as little as trying every purchase does" {
   meals = random_trip(u64(each(0..8)), 1, 3).legs[0].meals
   trip = trip_with([], 60, [leg_with([winter, summer, large], meals)])
-  expect score(trip, forecast_for(trip)) == best_score(trip, 3)
+  expect full_score(trip, forecast_for(trip)) == best_score(trip, 3)
 }
 
 fn meals_at_risk(trip: Trip, plans: [LegPlan]) -> Int {
@@ -392,4 +399,24 @@ test "it also does when the reserve is within a gram of being burned" {
   pack = Pack([usable(winter), usable(summer)], reserve)
   trip = with_margin(Trip { gear: sample_gear, pack, legs }, 8)
   expect_borne_out(trip, search(trip, :reserve_that_lights, 3))
+}
+
+test "a reserve that lights in the cold spell is bought, even for a meal that isn't cooked" {
+  trip = trip_with([], 50, [leg_with([winter, summer], [tea(20_000.0, 6.0)])])
+  expect kinds_bought(forecast_for(trip)) == [[summer]]
+  expect kinds_bought(forecast_for(with_margin(trip, 5))) == [[winter]]
+}
+
+test "with margins and a fixed pack, it does as well as trying every choice" {
+  seed = u64(each(0..12))
+  legs = [leg_with(none, random_trip(seed, 1, 5).legs[0].meals)]
+  trip = with_random_margins(trip_with([winter, summer], 70, legs), seed)
+  expect full_score(trip, forecast_for(trip)) == best_score(trip, 0)
+}
+
+test "with margins and a shop, it does as well as trying every purchase" {
+  seed = u64(each(0..8))
+  legs = [leg_with([winter, summer, large], random_trip(seed, 1, 2).legs[0].meals)]
+  trip = with_random_margins(trip_with([], 80, legs), seed)
+  expect full_score(trip, forecast_for(trip)) == best_score(trip, 3)
 }
