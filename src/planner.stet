@@ -171,8 +171,8 @@ fn complete(trip: Trip, take start: Draft, aim: Aim, width: Int) -> Draft {
   drafts[0]
 }
 
-// Shares her own canisters among just the meals that no new one can cook. They're all carried to
-// the end, so that weight plays no part.
+// Shares her own canisters among just the meals that no new one can cook without risk. They're all
+// carried to the end, so that weight plays no part.
 fn ration(trip: Trip, aim: Aim) -> Draft {
   var start = Draft(trip)
   for index in 0..start.held.size { start.carry(trip, trip.legs.size - 1, index) }
@@ -183,8 +183,12 @@ fn ration(trip: Trip, aim: Aim) -> Draft {
     var stage = Stage(trip, leg, aim, volatilities, beam_width)
     on_sale = replace(edit stage.offers, [])
     for i, meal in trip.legs[leg].meals {
-      if on_sale.all(offer => gas_after(trip.gear, offer.canister, meal) is none) {
+      with_new =
+        on_sale.filter_map(offer => stage.try_canister(offer.canister, offer.canister, meal))
+      if with_new.is_empty() {
         drafts = stage.serve(drafts, i)
+      } else if trip.has_margin and with_new.all(trial => trial.cold_left is none) {
+        drafts = stage.protect(drafts, i)
       }
     }
 
@@ -250,6 +254,27 @@ fn Stage.serve(self, drafts: [Draft], meal: Size) -> List<Draft> {
   }
 
   @most_promising(branches, meals[meal + 1..])
+}
+
+// Rations a meal that a shop's gas would cook, but at risk. Each draft can take that risk, or use
+// one of her canisters that avoids it.
+fn Stage.protect(self, drafts: [Draft], meal: Size) -> List<Draft> {
+  trials = @try_each_canister(drafts, @trip.legs[@leg].meals[meal])
+  id = MealId { leg: @leg, meal }
+  var branches = List<Draft>()
+  for draft in drafts {
+    branches.push(Draft { ..draft, at_risk: draft.at_risk + 1 })
+    branches.append(
+      @ways_to_cook(
+        draft,
+        id,
+        trials,
+        (held, trial) => held.is_free_on(@leg) and trial.cold_left is not none,
+      )
+    )
+  }
+
+  @most_promising(branches, [])
 }
 
 // Returns a branch of the draft for each allowed canister that can cook the meal.

@@ -211,8 +211,10 @@ fn fewest_missed(canisters: [Canister], meals: [PackMeal]) -> Int {
 }
 
 // Makes a trip whose shops tend to lack winter gas, with a warm spell after each of them.
-fn trip_with_warm_spells(seed: u64) -> Trip {
-  var trip = random_trip(seed, 3, 2), rng = random.new(seed)
+fn trip_with_warm_spells(seed: u64) -> Trip { with_warm_spells(random_trip(seed, 3, 2), seed) }
+
+fn with_warm_spells(take trip: Trip, seed: u64) -> Trip {
+  var rng = random.new(seed)
   for edit leg in trip.legs {
     edit stop = leg.stop else continue
     if rng.below(4) > 0 { stop.sells = [summer] }
@@ -419,4 +421,83 @@ test "with margins and a shop, it does as well as trying every purchase" {
   legs = [leg_with([winter, summer, large], random_trip(seed, 1, 2).legs[0].meals)]
   trip = with_random_margins(trip_with([], 80, legs), seed)
   expect full_score(trip, forecast_for(trip)) == best_score(trip, 3)
+}
+
+test "her winter gas is saved for weeks, if only that would keep a meal out of risk" {
+  warm = leg_with([summer], List.filled_by(20, i => tea(F64(300 + i % 3 * 200), 35.0)))
+  chilly = leg_with([summer], List.filled(4, tea(200.0, 10.0)))
+  trip = with_margin(trip_with([large], 0, [warm, warm, chilly]), 12)
+  expect rank(trip, best_draft(trip, 4)).0 == (0, 0, 0, 0)
+}
+
+// One of her own canisters, as it is in the entered weather and in the cold spell.
+data Own { entered: Canister, cold: Canister }
+
+fn cooks(canister: Canister, meal: Meal) -> Bool {
+  simulate_burn(sample_gear, canister, meal).ending is :ready
+}
+
+fn count_unlit(trip: Trip, own: [Canister], on_sale: [Canister], meals: [Meal]) -> Int {
+  meals.count(meal => {
+    lighting = own.filter(canister => sample_gear.lights_for(canister, meal))
+    lighting.sum(canister => canister.gas.total()) < trip.pack.reserve
+      and not on_sale.any(canister => sample_gear.lights_for(canister, meal))
+  })
+}
+
+// Does as `fewest_unlit` does, but through a cold spell too.
+fn fewest_losses(trip: Trip, own: [Own], leg: Size, at: Size) -> Losses {
+  meals = trip.legs.get(leg)?.meals else return (0, 0, 0, 0)
+  on_sale = trip.kinds_sold_by(leg).map(kind => full(kind))
+  if at == meals.size {
+    var losses = fewest_losses(trip, own, leg + 1, 0)
+    losses.2 += count_unlit(trip, own.map(one => one.entered), on_sale, meals)
+    losses.3 += count_unlit(
+      trip,
+      own.map(one => one.cold),
+      on_sale,
+      meals.map(meal => meal.in_cold_spell()),
+    )
+    return losses
+  }
+
+  (meal, cold_meal) = (meals[at], meals[at].in_cold_spell())
+  if on_sale.any(new => cooks(new, cold_meal)) { return fewest_losses(trip, own, leg, at + 1) }
+  reserve = if on_sale.is_empty() { trip.pack.reserve } else { 0 }
+  var choices = List<Losses>()
+  for i, one in own {
+    var after = copy own
+    after[i].entered.gas = simulate_burn(sample_gear, one.entered, meal).left
+    after[i].cold.gas = simulate_burn(sample_gear, one.cold, cold_meal).left
+    if not cooks(one.entered, meal) or after.sum(left => left.entered.gas.total()) < reserve {
+      continue
+    }
+
+    is_safe = cooks(one.cold, cold_meal) and after.sum(left => left.cold.gas.total()) >= reserve
+    if not is_safe {
+      after[i].cold.gas = simulate_burn(sample_gear, one.cold, meal).left
+    }
+
+    var losses = fewest_losses(trip, after, leg, at + 1)
+    if not is_safe { losses.1 += 1 }
+    choices.push(losses)
+  }
+
+  is_bought = on_sale.any(new => cooks(new, meal))
+  if is_bought or choices.is_empty() {
+    var losses = fewest_losses(trip, own, leg, at + 1)
+    if is_bought { losses.1 += 1 } else { losses.0 += 1 }
+    choices.push(losses)
+  }
+
+  choices.min() else panic("there's a choice")
+}
+
+test "meals come before risk, and that before the reserve, even in a narrow search" (seed: u64) {
+  set_time_limit(120s)
+
+  // The warm spells have no margin, since the model branches on each meal that could be at risk.
+  trip = with_warm_spells(with_random_margins(random_trip(seed, 3, 2), seed), seed)
+  own = trip.pack.slots.map(slot => Own { entered: slot.canister, cold: slot.canister })
+  expect rank(trip, best_draft(trip, 2)).0 == fewest_losses(trip, own, 0, 0)
 }
