@@ -180,14 +180,13 @@ fn ration(trip: Trip, aim: Aim) -> Draft {
   volatilities = coldest_pressures(trip)
   var drafts: List<Draft> = [start]
   for leg in 0..trip.legs.size {
-    var stage = Stage(trip, leg, aim, volatilities, beam_width)
-    on_sale = replace(edit stage.offers, [])
+    shops = Stage(trip, leg, aim, volatilities, beam_width)
+    stage = Stage { ..shops, offers: [] }
     for i, meal in trip.legs[leg].meals {
-      with_new =
-        on_sale.filter_map(offer => stage.try_canister(offer.canister, offer.canister, meal))
-      if with_new.is_empty() {
+      new = shops.try_each_canister([], meal)
+      if new.entered.is_empty() {
         drafts = stage.serve(drafts, i)
-      } else if trip.has_margin and with_new.all(trial => trial.cold_left is none) {
+      } else if trip.has_margin and new.cold.is_empty() {
         drafts = stage.protect(drafts, i)
       }
     }
@@ -222,32 +221,29 @@ fn Stage.is_spent(self, held: Held) -> Bool {
   })
 }
 
-// What a canister would have left after a meal that it can cook.
-data Trial {
-  left: Gas,
-  cold_left: Gas? = none,     // This is none if it fails in the cold spell, or there's no spell.
-  left_at_risk: Gas? = none,  // This is none if the meal can't be at risk.
+// What each canister would have left after one meal.
+data Trials {
+  entered: Map<Canister, Gas>,          // This has those that can cook it.
+  cold: Map<Canister, Gas> = Map(),     // This has those that can in the cold spell, by its gas.
+  at_risk: Map<Canister, Gas> = Map(),  // This has those that might be at risk, by the same gas.
 }
 
-// The key is a held canister, and its cold-spell gas.
-type Trials = Map<(Canister, Canister?), Trial>
+fn Trials.cooks_in_cold(self, held: Held) -> Bool { @cold.has(held.canister_in(:cold)) }
 
 // Branches each draft on every canister, held or new, that can cook the meal. It takes no risk that
 // a new canister would avoid.
 fn Stage.serve(self, drafts: [Draft], meal: Size) -> List<Draft> {
   meals = @trip.legs[@leg].meals
   trials = @try_each_canister(drafts, meals[meal])
-  can_buy_safety = @offers.any(offer => trials.get((offer.canister, none))?.cold_left is not none)
+  can_buy_safety = @offers.any(offer => trials.cooks_in_cold(offer))
   id = MealId { leg: @leg, meal }
   var branches = List<Draft>()
   for draft in drafts {
-    ways = if draft.has_booking(id) {
-      @ways_to_cook(draft, id, trials, (held, _) => held.booked.first() == id)
-    } else {
-      @ways_to_cook(draft, id, trials, (held, trial) => {
-        held.is_free_on(@leg) and (not can_buy_safety or trial.cold_left is not none)
-      })
-    }
+    is_booked = draft.has_booking(id)
+    ways = @ways_to_cook(draft, id, trials, held => {
+      if is_booked { return held.booked.first() == id }
+      held.is_free_on(@leg) and (not can_buy_safety or trials.cooks_in_cold(held))
+    })
 
     if ways.is_empty() { branches.push(Draft { ..draft, missed: draft.missed + 1 }) }
     branches.append(ways)
@@ -263,15 +259,12 @@ fn Stage.protect(self, drafts: [Draft], meal: Size) -> List<Draft> {
   id = MealId { leg: @leg, meal }
   var branches = List<Draft>()
   for draft in drafts {
+    ways = @ways_to_cook(draft, id, trials, held => {
+      held.is_free_on(@leg) and trials.cooks_in_cold(held)
+    })
+
+    branches.append(ways)
     branches.push(Draft { ..draft, at_risk: draft.at_risk + 1 })
-    branches.append(
-      @ways_to_cook(
-        draft,
-        id,
-        trials,
-        (held, trial) => held.is_free_on(@leg) and trial.cold_left is not none,
-      )
-    )
   }
 
   @most_promising(branches, [])
@@ -283,24 +276,18 @@ fn Stage.ways_to_cook(
   draft: Draft,
   id: MealId,
   trials: Trials,
-  is_allowed: fn(Held, Trial) -> Bool,
+  is_allowed: fn(Held) -> Bool,
 ) -> List<Draft> {
   var branches = List<Draft>()
   @for_each_choice(
     draft,
-    held => trials.get((held.canister, held.cold)) is some(trial)
-      and is_allowed(held, trial)
-      and @can_spare(draft, :entered, held, trial.left),
+    held => is_allowed(held)
+      and trials.entered.get(held.canister) is some(left)
+      and @can_spare(draft, :entered, held.canister.gas.total() - left.total()),
     (take branch, index) => {
-      held = branch.held[index]
-      trial = trials.get((held.canister, held.cold)) else panic("it was chosen for that")
-      if trial.cold_left is some(left) and @can_spare(draft, :cold, held.value, left) {
-        branch.cook_in_cold(@trip, index, left, is_safe: true)
-      } else if trial.left_at_risk is some(left) {
-        branch.cook_in_cold(@trip, index, left, is_safe: false)
-      }
-
-      branch.cook(index, id, trial.left)
+      if @trip.has_margin { @follow_in_cold(edit branch, index, trials) }
+      left = trials.entered.get(branch.held[index].canister) else panic("it was chosen for that")
+      branch.cook(index, id, left)
       branches.push(branch)
     },
   )
@@ -308,37 +295,58 @@ fn Stage.ways_to_cook(
   branches
 }
 
-// Tries the meal on each canister that's held or on offer. Most drafts have most of
-// their canisters in common, so this simulates far fewer burns than there are branches.
+fn Stage.follow_in_cold(self, edit draft: Draft, index: Size, trials: Trials) {
+  cold = draft.held[index].canister_in(:cold)
+  if trials.cold.get(cold) is some(left)
+      and @can_spare(draft, :cold, cold.gas.total() - left.total()) {
+    draft.cook_in_cold(@trip, index, left, is_safe: true)
+  } else {
+    left = trials.at_risk.get(cold) else panic("it was tried for that")
+    draft.cook_in_cold(@trip, index, left, is_safe: false)
+  }
+}
+
+// Tries the meal on each canister that's held or on offer. Most drafts have most of their canisters
+// in common, so this simulates far fewer burns than there are branches.
 fn Stage.try_each_canister(self, drafts: [Draft], meal: Meal) -> Trials {
-  var canisters = Set.of(@offers.map(offer => (offer.canister, offer.cold)))
+  gear = @trip.gear
+  entered =
+    burn_each(@canisters_where(drafts, :entered, _ => true), one => gas_after(gear, one, meal))
+  if not @trip.has_margin { return Trials { entered } }
+
+  cooking = @canisters_where(drafts, :cold, held => entered.has(held.canister))
+  cold = burn_each(cooking, one => gas_after(gear, one, meal.in_cold_spell()))
+  doubtful = cooking.filter(one => not (cold.has(one) and @has_passed_shop))
+  Trials { entered, cold, at_risk: burn_each(doubtful, one => simulate_burn(gear, one, meal).left) }
+}
+
+fn Stage.canisters_where(
+  self,
+  drafts: [Draft],
+  weather: Weather,
+  counts: fn(Held) -> Bool,
+) -> List<Canister> {
+  var canisters = Set.of(@offers.filter(counts).map(offer => offer.canister))
   for draft in drafts {
-    for held in draft.held { canisters.add((held.canister, held.cold)) }
+    for held in draft.held {
+      if counts(held.value) { canisters.add(held.canister_in(weather)) }
+    }
   }
 
-  results = parallel.map(canisters.keys(), key => {
-    @try_canister(key.0, key.1 else key.0, meal).map(trial => (key, trial))
-  })
+  canisters.keys()
+}
 
+fn burn_each(
+  canisters: [Canister],
+  gas_left: pure fn(Canister) -> Gas? uses nothing,
+) -> Map<Canister, Gas> {
+  results = parallel.map(canisters, canister => gas_left(canister).map(left => (canister, left)))
   Map.of_pairs(results.filter_map(pair => pair))
 }
 
-// Returns none if the canister can't cook the meal in the entered weather.
-fn Stage.try_canister(self, canister: Canister, cold: Canister, meal: Meal) -> Trial? {
-  var trial = Trial { left: try gas_after(@trip.gear, canister, meal) }
-  if not @trip.has_margin { return trial }
-  trial.cold_left = gas_after(@trip.gear, cold, meal.in_cold_spell())
-  if trial.cold_left is none or not @has_passed_shop {
-    trial.left_at_risk = simulate_burn(@trip.gear, cold, meal).left
-  }
-
-  trial
-}
-
 // Once there's been a shop, `cover_reserve` can make up the reserve in hindsight.
-fn Stage.can_spare(self, draft: Draft, weather: Weather, held: Held, left: Gas) -> Bool {
-  used = held.canister_in(weather).gas.total() - left.total()
-  @has_passed_shop or draft.gas_where(weather, _ => true) - used >= @trip.pack.reserve
+fn Stage.can_spare(self, draft: Draft, weather: Weather, micrograms: Int) -> Bool {
+  @has_passed_shop or draft.gas_where(weather, _ => true) - micrograms >= @trip.pack.reserve
 }
 
 // For each suitable canister that's held or on offer, passes `add` a copy of the draft that carries
