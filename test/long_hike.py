@@ -26,6 +26,8 @@ for index in range(day_count):
 
 seen = check_trip(trip)
 assert seen["cooked"] == 3 * day_count and seen["missed"] == 0, seen
+seen = check_trip(trip, margin=5)
+assert seen["cooked"] == 3 * day_count and seen["at risk"] == 0, seen
 
 # The same hike, with no shop for 12 days and some mornings that are too cold. She has a spare that
 # would cook some of the meals that she misses.

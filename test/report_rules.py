@@ -4,6 +4,7 @@ import os
 import re
 import subprocess
 from collections import Counter
+from contextlib import contextmanager
 from dataclasses import dataclass
 from pathlib import Path
 
@@ -17,6 +18,8 @@ model_c = 0.25
 model_kpa = 1
 model_seconds = 2  # A long burn may differ by 1% more.
 
+reasons = "too little pressure|loses pressure|is empty|runs out|some of the reserve"
+
 
 @dataclass
 class Canister:
@@ -24,6 +27,9 @@ class Canister:
     grams: float  # This is what the report says that it holds.
     blend: list  # This is what the model says that it holds.
     is_reserve: bool = False
+
+    def __post_init__(self):
+        self.other_blend = self.blend  # This is for the weather that isn't being followed.
 
 
 def example():
@@ -39,11 +45,18 @@ def split_into_legs(days):
     return legs
 
 
+def colder(meal, degrees=None):
+    degrees = meal["colder_c"] if degrees is None else degrees
+    return {**meal, "temperature_c": meal["temperature_c"] - degrees}
+
+
 class Reader:
     """Follows a report line by line, with its own record of what's in the pack."""
 
-    def __init__(self, trip, report):
+    def __init__(self, trip, report, margin):
         self.trip = trip
+        self.margin = margin
+        self.has_margin = any(day.get("colder_c", margin) > 0 for day in trip["days"])
         self.lines = [line for line in report.splitlines() if line]
         self.at = 0
         self.kinds = {kind["name"]: kind for kind in trip["canisters"]}
@@ -88,6 +101,8 @@ class Reader:
 
     def read_report(self):
         summary = self.take(r"This plan cooks (\S+) of (\S+) meals?, and buys (\S+) canisters?\.")
+        if self.has_margin:
+            risks = self.take(r"A cold spell puts (.*) at risk\.")[1]
         for days in split_into_legs(self.trip["days"]):
             self.read_leg(days)
         self.check(self.at == len(self.lines), "the report ends with its last leg")
@@ -96,6 +111,9 @@ class Reader:
             summary.groups() == (f"{cooked:,}", f"{cooked + missed:,}", f"{bought:,}"),
             "the summary adds up",
         )
+        if self.has_margin:
+            count = self.seen["at risk"]
+            self.check(risks == f"{count:,} cooked meal{'s' * (count != 1)}", "the risks add up")
 
     def read_leg(self, days):
         stop = days[0].get("resupply")
@@ -110,7 +128,7 @@ class Reader:
         self.read_start(stop)
 
         # A meal has the day's conditions, unless it gives its own.
-        meals = [{**day, **meal} for day in days for meal in day["meals"]]
+        meals = [{"colder_c": self.margin, **day, **meal} for day in days for meal in day["meals"]]
         if meals:
             self.take("Day +Meal +Air +Canister +Gas +Time +Chills to +Least pressure")
         burns = [self.read_meal(meal) for meal in meals]
@@ -123,6 +141,10 @@ class Reader:
             else:
                 self.read_miss(meal)
         self.check(not warnings, f"no cooked meal accounts for {warnings}")
+        with self.cold_spell():
+            for meal, burn in zip(meals, burns):
+                if burn and self.has_margin:
+                    self.follow_cold_burn(meal, self.pack[int(burn["number"])])
 
         self.read_end(days[-1], Counter(int(burn["number"]) for burn in burns if burn))
         slack_g = rounding_g * len(self.usable())
@@ -134,17 +156,79 @@ class Reader:
         elif reserve_g > 0:
             self.take(f"Of that, {reserve_g:.1f} g is the reserve")
             self.check(self.usable_g() >= reserve_g - slack_g, "a shortfall is reported")
-            self.read_unlit(meals)
-            for meal in filter(self.shop_gas_lights, meals):
-                self.check(self.reserve_lights(meal, -model_kpa), "she buys a reserve that lights")
-
-    def read_unlit(self, meals):
-        for meal in meals:
-            if self.take_if(f"The reserve wouldn't light for day {meal['number']}, {meal['name']}"):
+            if self.read_unlit("The", meals):
                 self.seen["wouldn't light"] += 1
+            elif self.has_margin:
+                with self.cold_spell():
+                    self.read_cold_reserve([colder(meal) for meal in meals])
+
+    def read_unlit(self, opening, meals):
+        """Returns whether there's a warning."""
+        for meal in filter(self.shop_gas_lights, meals):
+            self.check(self.reserve_lights(meal, -model_kpa), "she buys a reserve that lights")
+        for meal in meals:
+            warning = f"{opening} reserve wouldn't light for day {meal['number']}, {meal['name']}"
+            if self.take_if(warning):
                 self.check(not self.reserve_lights(meal, model_kpa), "the reserve would light")
-                return
+                return True
             self.check(self.reserve_lights(meal, -model_kpa), f"no word of the reserve for {meal}")
+        return False
+
+    def swap_blends(self):
+        for each in self.pack.values():
+            each.blend, each.other_blend = each.other_blend, each.blend
+
+    @contextmanager
+    def cold_spell(self):
+        self.swap_blends()
+        yield
+        self.swap_blends()
+
+    def spare_g(self):
+        return sum(sum(each.blend) for each in self.usable().values()) - self.trip["reserve_g"]
+
+    def cooks(self, canister, meal, margin_kpa):
+        burn = self.model_burn(canister, meal, margin_kpa)
+        left_g = self.spare_g() - sum(canister.blend) + sum(burn.blend)
+        return burn.heat_share > 0.999 and left_g >= (model_g if margin_kpa > 0 else -model_g)
+
+    def follow_cold_burn(self, meal, canister):
+        start = f"Day {meal['number']}, {meal['name']}, is at risk from "
+        row = self.take_if(start + rf"(\S+) °C\. At {colder(meal)['temperature_c']} °C:")
+        if not row:
+            self.check(self.cooks(canister, colder(meal), -model_kpa), f"no word of risk to {meal}")
+            canister.blend = self.model_burn(canister, colder(meal), -model_kpa).blend
+            return
+
+        self.seen["at risk"] += 1
+        first = meal["temperature_c"] - int(row[1])
+        self.check(0 <= first <= meal["colder_c"], "the risk begins within the margin")
+        self.check(not self.cooks(canister, colder(meal, first), model_kpa), "it fails there")
+        for degrees in range(first):
+            self.check(self.cooks(canister, colder(meal, degrees), -model_kpa), "and no sooner")
+        for number, each in self.usable().items():
+            says = self.take(f"{self.label(number)} .*({reasons}|the water ready).*")[1]
+            self.seen[f"cold: {says}"] += 1
+            if says == "the water ready":
+                is_true = each is not canister and self.cooks(each, colder(meal), -model_kpa)
+            else:
+                is_true = self.is_true_reason(says, each, colder(meal))
+            self.check(is_true, "the model denies that")
+        for name in self.sold:
+            kind = self.kinds[name]
+            min_kpa = self.trip["stove"]["min_kpa"] + model_kpa
+            new = self.model.burn(kind, self.model.full(kind), colder(meal), min_kpa)
+            self.check(new.heat_share < 0.999, f"a new {name} would take it out of risk")
+        canister.blend = self.model_burn(canister, meal, 0).blend
+
+    def read_cold_reserve(self, meals):
+        if short := self.take_if(r"In a cold spell, the pack is (\S+) g short of the reserve"):
+            self.seen["cold: short"] += 1
+            error_g = abs(self.spare_g() + float(short[1]))
+            self.check(error_g <= rounding_g + model_g, "the cold spell's shortfall is right")
+            return
+        self.check(self.spare_g() >= -model_g, "the cold spell's shortfall is reported")
+        self.seen["cold: wouldn't light"] += self.read_unlit("In a cold spell, the", meals)
 
     def lights(self, blend, meal, margin_kpa):
         celsius = meal.get("canister_c", meal["temperature_c"])
@@ -230,7 +314,6 @@ class Reader:
         if not self.usable():
             self.seen[self.take("There's no canister to use")[0]] += 1
         for number, canister in self.usable().items():
-            reasons = "too little pressure|loses pressure|is empty|runs out|some of the reserve"
             row = self.take(f"{self.label(number)} .*({reasons}).*")
             self.seen[row[1]] += 1
             self.check(self.is_true_reason(row[1], canister, meal), f"the model denies {row[0]}")
@@ -246,7 +329,7 @@ class Reader:
         easy = self.model_burn(canister, meal, -model_kpa)
         hard = self.model_burn(canister, meal, model_kpa)
         is_weak = hard.least_kpa < self.trip["stove"]["min_kpa"] + model_kpa
-        spare_g = sum(sum(each.blend) for each in self.usable().values()) - self.trip["reserve_g"]
+        spare_g = self.spare_g()
         used_g = sum(canister.blend) - sum(easy.blend)
         return {
             "too little pressure": is_weak and hard.seconds == 0 and sum(canister.blend) > 0,
@@ -286,12 +369,14 @@ class Reader:
             self.check(lights and spare_kpa(int(celsius) - 1) < model_kpa, "it lights down to that")
 
 
-def check_trip(trip):
+def check_trip(trip, margin=0):
     """Returns how often the report has each outcome, action and reason for a miss."""
     Path("trip.json").write_text(json.dumps(trip))
-    run = subprocess.run([os.environ["PROGRAM"], "trip.json"], capture_output=True, encoding="utf-8")
+    command = [os.environ["PROGRAM"], "trip.json", *(["--colder", str(margin)] if margin else [])]
+    run = subprocess.run(command, capture_output=True, encoding="utf-8")
     assert run.stderr == "", run.stderr
-    reader = Reader(trip, run.stdout)
+    reader = Reader(trip, run.stdout, margin)
     reader.read_report()
-    assert run.returncode == (1 if reader.seen["missed"] else 0), run.returncode
+    exit_code = 1 if reader.seen["missed"] else 4 if reader.seen["at risk"] else 0
+    assert run.returncode == exit_code, run.returncode
     return reader.seen

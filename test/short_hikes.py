@@ -4,6 +4,7 @@ import random
 import sys
 from collections import Counter
 
+from burn_model import heat_needed_j
 from report_rules import check_trip, example
 
 
@@ -61,16 +62,44 @@ def hot_trip(rng):
     return trip
 
 
+def tight_trip(rng):
+    """Makes a trip with no shops, whose snow takes all but about a gram of the gas to spare."""
+    trip = example()
+    trip["pack"] = [{"canister": "winter-230"}, {"canister": "winter-110"}]
+    trip["reserve_g"] = 340 - rng.uniform(0, 2)
+    trip["days"] = []
+    for _ in range(rng.randint(1, 5)):
+        day = {"altitude_m": rng.randint(1000, 4000), "temperature_c": rng.randint(-8, 0)}
+        meal = {"name": "dinner", "snow_to_melt_g": rng.randint(300, 1500)}
+        trip["reserve_g"] -= heat_needed_j(day | meal) / (0.55 * 45_900)
+        trip["days"].append(day | {"meals": [meal]})
+    return trip
+
+
+def check_cold_spell(make_trip, rng):
+    trip = make_trip(rng)
+    usual = check_trip(trip)
+    for day in trip["days"]:
+        if rng.random() < 0.3:
+            day["colder_c"] = rng.choice([0, 1, 10, 25])
+    seen = check_trip(trip, rng.choice([0, 3, 8, 15]))
+    assert seen["cooked"] >= usual["cooked"], "a margin costs no meal"
+    return seen
+
+
 seen = Counter()
 for seed in range(int(sys.argv[1]) if len(sys.argv) > 1 else 200):
     try:
         seen += check_trip(random_trip(random.Random(seed)))
+        seen += check_cold_spell(random_trip, random.Random(seed))
         if seed % 4 == 0:
             seen += check_trip(hot_trip(random.Random(seed)))
+            seen += check_cold_spell(tight_trip, random.Random(seed))
     except AssertionError as error:
         sys.exit(f"seed {seed}: {error}")
 
 actions = ["buy", "keep", "leave", "reserve", "short", "cooked", "There's no canister to use"]
 reasons = ["too little pressure", "loses pressure", "is empty", "runs out", "some of the reserve"]
-warnings = ["overheats", "A new", "wouldn't light"]
-assert all(seen[key] > 0 for key in actions + reasons + warnings), seen
+warnings = ["overheats", "A new", "wouldn't light", "at risk"]
+cold = [f"cold: {key}" for key in ["some of the reserve", "short", "wouldn't light"]]
+assert all(seen[key] > 0 for key in actions + reasons + warnings + cold), seen
