@@ -111,6 +111,17 @@ pub fn Draft.repeating(trip: Trip, finished: Draft) -> Draft {
   draft
 }
 
+// Returns a new draft in which each of her canisters is booked for those of its meals in `finished`
+// that `needs_it`.
+pub fn Draft.booked_where(trip: Trip, finished: Draft, needs_it: fn(MealId) -> Bool) -> Draft {
+  var draft = Draft(trip)
+  for index, held in Draft.repeating(trip, finished).held {
+    draft.book(index, held.booked.filter(needs_it), 0)
+  }
+
+  draft
+}
+
 fn Draft.book(edit self, index: Size, meals: [MealId], free_from_leg: Size) {
   @held[index].edit_value(held => {
     held.booked = meals

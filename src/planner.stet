@@ -91,7 +91,9 @@ fn best_draft(trip: Trip, width: Int) -> Draft {
   if not trip.has_margin { return usual }
   usual_rank = rank(trip, usual)
   if usual_rank.0 is (_, 0, 0, 0) { return usual }
-  var guarded = search(trip, :reserve_that_lights, width)
+  var guarded = search(trip, :reserve_that_lights, width, usual)
+
+  // As a last resort, she uses her own gas as usual, and only her purchases guard against the cold.
   if guarded.missed > usual.missed {
     guarded = complete(trip, Draft.repeating(trip, usual), :reserve_that_lights, width)
   }
@@ -145,13 +147,24 @@ fn rank(trip: Trip, draft: Draft) -> (Losses, Int, Int) {
 
 // A search that favors light drafts can use up her own canisters long before the meals that nothing
 // else can cook, or light for. If that costs a meal or a goal, this searches again with them booked
-// for those meals.
-fn search(trip: Trip, aim: Aim, width: Int) -> Draft {
+// for those meals. If the trip has a margin, `usual` is its draft with none.
+fn search(trip: Trip, aim: Aim, width: Int, usual: Draft? = none) -> Draft {
   lightest = complete(trip, Draft(trip), aim, width)
   if lightest.losses() == (0, 0, 0, 0) { return lightest }
-  rationed = ration(trip, aim)
+  var rationed = ration(trip, Draft(trip), aim)
+
+  // Meals at risk can use them up too, so those that nothing else can cook may have to go first.
+  if usual is some(known) and rationed.missed > known.missed {
+    start = Draft.booked_where(trip, known, id => needs_own_gas(trip, id))
+    rationed = ration(trip, start, aim)
+  }
+
   if lightest.losses() <= rationed.losses() { return lightest }
   complete(trip, Draft.booked_as(trip, rationed), aim, width)
+}
+
+fn needs_own_gas(trip: Trip, id: MealId) -> Bool {
+  not offers(trip, id.leg).any(offer => cooks_all(trip, offer.canister, [id]))
 }
 
 fn complete(trip: Trip, take start: Draft, aim: Aim, width: Int) -> Draft {
@@ -173,8 +186,7 @@ fn complete(trip: Trip, take start: Draft, aim: Aim, width: Int) -> Draft {
 
 // Shares her own canisters among just the meals that no new one can cook without risk. They're all
 // carried to the end, so that weight plays no part.
-fn ration(trip: Trip, aim: Aim) -> Draft {
-  var start = Draft(trip)
+fn ration(trip: Trip, take start: Draft, aim: Aim) -> Draft {
   for index in 0..start.held.size { start.carry(trip, trip.legs.size - 1, index) }
 
   volatilities = coldest_pressures(trip)
@@ -212,6 +224,15 @@ fn gas_after(gear: Gear, canister: Canister, meal: Meal) -> Gas? {
   if burn.ending is :ready { burn.last().state.gas } else { none }
 }
 
+fn cooks_all(trip: Trip, take canister: Canister, meals: [MealId]) -> Bool {
+  for id in meals {
+    canister.gas =
+      gas_after(trip.gear, canister, trip.legs[id.leg].meals[id.meal]) else return false
+  }
+
+  true
+}
+
 // A canister is of no more use if it's empty, or if a new one like it would be less to carry.
 fn Stage.is_spent(self, held: Held) -> Bool {
   if not held.is_free_on(@leg) { return false }
@@ -240,11 +261,13 @@ fn Stage.serve(self, drafts: [Draft], meal: Size) -> List<Draft> {
   var branches = List<Draft>()
   for draft in drafts {
     is_booked = draft.has_booking(id)
-    ways = @ways_to_cook(draft, id, trials, held => {
+    var ways = @ways_to_cook(draft, id, trials, held => {
       if is_booked { return held.booked.first() == id }
       held.is_free_on(@leg) and (not can_buy_safety or trials.cooks_in_cold(held))
     })
 
+    // No meal is skipped to keep a booking.
+    if ways.is_empty() { ways = @ways_to_cook(draft, id, trials, _ => true) }
     if ways.is_empty() { branches.push(Draft { ..draft, missed: draft.missed + 1 }) }
     branches.append(ways)
   }
@@ -253,14 +276,17 @@ fn Stage.serve(self, drafts: [Draft], meal: Size) -> List<Draft> {
 }
 
 // Rations a meal that a shop's gas would cook, but at risk. Each draft can take that risk, or use
-// one of her canisters that avoids it.
+// one of her canisters that avoids it, and can still cook the meals that it's booked for.
 fn Stage.protect(self, drafts: [Draft], meal: Size) -> List<Draft> {
   trials = @try_each_canister(drafts, @trip.legs[@leg].meals[meal])
   id = MealId { leg: @leg, meal }
-  var branches = List<Draft>()
+  var has_enough = Map<Held, Bool>(), branches = List<Draft>()
   for draft in drafts {
     ways = @ways_to_cook(draft, id, trials, held => {
-      held.is_free_on(@leg) and trials.cooks_in_cold(held)
+      if not trials.cooks_in_cold(held) { return false }
+      held.booked.is_empty() or has_enough.get_or_insert_by(held, () => {
+        cooks_all(@trip, held.canister, [id] + held.booked)
+      })
     })
 
     branches.append(ways)

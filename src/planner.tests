@@ -253,7 +253,7 @@ test "no meal is lost to save weight, however narrow the search is" (seed: u64) 
 test "with her canisters booked, it misses no more than the ration, and is borne out" (seed: u64) {
   trip = trip_with_warm_spells(seed)
   aim = each(Aim.all)
-  rationed = ration(trip, aim)
+  rationed = ration(trip, Draft(trip), aim)
   draft = complete(trip, Draft.booked_as(trip, rationed), aim, 2)
   expect (draft.missed, draft.unlit) <= (rationed.missed, rationed.unlit)
   expect_borne_out(trip, draft)
@@ -500,4 +500,30 @@ test "meals come before risk, and that before the reserve, even in a narrow sear
   trip = with_warm_spells(with_random_margins(random_trip(seed, 3, 2), seed), seed)
   own = trip.pack.slots.map(slot => Own { entered: slot.canister, cold: slot.canister })
   expect rank(trip, best_draft(trip, 2)).0 == fewest_losses(trip, own, 0, 0)
+}
+
+test "a booked canister takes meals out of risk, for as long as it can keep its booking" {
+  legs = [leg_with([summer], List.filled(20, tea(300.0, 14.0)) + [tea(300.0, -5.0)])]
+  trip = with_margin(trip_with([winter], 0, legs), 8)
+  start = Draft.booked_where(trip, best_draft(trip, 2), id => needs_own_gas(trip, id))
+  expect start.held[0].booked == [MealId { leg: 0, meal: 20 }]
+  rationed = ration(trip, start, :reserve_that_lights)
+  expect rationed.missed == 0 and rationed.held[0].meals.size > 1
+  expect not cooks_all(trip, full(winter), [MealId { leg: 0, meal: 0 }] + rationed.held[0].meals)
+}
+
+test "a ration that starts with some of the usual bookings is borne out" (seed: u64) {
+  trip = with_warm_spells(with_random_margins(random_trip(seed, 3, 2), seed), seed)
+  usual = usual_draft(trip.without_margin(), 2)
+  start = Draft.booked_where(trip, usual, id => id.leg > 0 and needs_own_gas(trip, id))
+  rationed = ration(trip, start, :reserve_that_lights)
+  expect_borne_out(trip, complete(trip, Draft.booked_as(trip, rationed), :reserve_that_lights, 2))
+}
+
+test "the last resort costs no meal, and is borne out" (seed: u64) {
+  trip = with_random_margins(random_trip(seed, 3, 4), seed)
+  usual = usual_draft(trip.without_margin(), 2)
+  guarded = complete(trip, Draft.repeating(trip, usual), :reserve_that_lights, 2)
+  expect rank(trip, guarded).0 <= rank(trip, usual).0
+  expect_borne_out(trip, guarded)
 }
