@@ -1,7 +1,8 @@
 # Notes
 
 ## Open questions about the spec
-None.
+- In the cold spell she leaves the same canisters, which can make that spell's pack short of the reserve. On a leg with no meals, that doesn't affect a plan's rank, so she only gets the warning. Should the plan carry more there? Rule 2 is taken to be about the entered weather, and rule 10 about the cold.
+- Warnings of heat are for the entered weather alone, as the ticket says of all the older lines. But colder snow takes a longer burn, so a canister that she warms could pass 50 °C only in the cold spell. Should rule 9 cover that?
 
 ## Rules that must always hold
 1. If I'm told that a meal gets cooked, the pressure lasts until its water is ready.

@@ -5,6 +5,7 @@ A gas canister chills itself as it burns, and loses its propane first, so it can
     stet build -o tmp/coldstove
     tmp/coldstove examples/high-route.json              # the plan
     tmp/coldstove examples/high-route.json --steps 6    # day 6's burns, as they go
+    tmp/coldstove examples/high-route.json --colder 5   # a plan for when it might be 5 °C colder
 
 The plan begins:
 
@@ -35,7 +36,24 @@ If a meal takes its canister above 50 °C, or starts with it that hot, the meal 
 
       Day 1, dinner, overheats #1 winter-110, to 59 °C
 
-It exits with 0 if every meal is cooked, 1 if any isn't, 2 for bad input and 3 if output was lost.
+It exits with 0 if every meal is cooked, 1 if any isn't, 2 for bad input and 3 if output was lost. In place of 0, it exits with 4 if a cold spell puts a meal at risk.
+
+## A cold spell
+
+`--colder DEGREES` says how much colder it might be, and a day's own `colder_c` replaces that, even without the option. Both are whole numbers from 0 to 30. The cold spell is the same plan followed again, with each meal's air lower by its margin. Snow and the canister follow the air, but `water_c` and any `canister_c` stay as entered.
+
+A cooked meal is at risk if its canister can't cook it in the cold spell, or could only by burning reserve. The report's second line counts those meals, and each leg says where their risk begins, and what each canister would do in the cold spell:
+
+      Day 1, dinner, is at risk from 1 °C. At -2 °C:
+        #1 valley-230 loses pressure at -6 °C after 4:39, with 52% of the heat delivered
+        #2 winter-110 has the water ready after 5:08
+
+Each canister keeps its own cold-spell gas. The cold may not come, so for a meal at risk, that gas burns in the entered air instead. A leg with no other warning about the reserve may end with one of these:
+
+      In a cold spell, the reserve wouldn't light for day 1, dinner
+      In a cold spell, the pack is 0.3 g short of the reserve
+
+All the other lines, including warnings of heat, and `--steps`, show the plan in the entered weather.
 
 ## The trip file
 
@@ -48,7 +66,7 @@ Start from a copy of [examples/high-route.json](examples/high-route.json), whose
 | `stove` | `full_burn_g_min`, which it reaches at `full_burn_kpa`; `min_kpa`, below which the flame is no use; `efficiency_percent`, the share of the flame's heat that stays in the water; and [`heat_to_canister_percent`] (0). These pressures, and the report's, are above the air's. |
 | [`reserve_g`] | Gas that has to stay in the pack (0). |
 | [`pack`] | The canisters that you start with. For each: `canister`, its kind; [`used`], with `gas_left_g` and the temperature that it was used `at_c`; and [`reserve`], true for a spare that's never to be lit. |
-| `days` | For each: `altitude_m`, `temperature_c`, `meals` and [`resupply`], with its `name` and the kinds that it `sells`. A stop comes before that day's meals. |
+| `days` | For each: `altitude_m`, `temperature_c`, `meals`, [`colder_c`] and [`resupply`], with its `name` and the kinds that it `sells`. A stop comes before that day's meals. |
 | a meal | `name`, and at least one of `water_ml` to boil, `snow_to_melt_g` and `snow_to_boil_g`. Also [`water_c`] (5), its own [`altitude_m`] and [`temperature_c`], and [`canister_c`] if you warm the canister first. |
 
 ## The model
@@ -57,9 +75,9 @@ It's for an upright steel canister, which gives off vapor. The blend's pressure 
 
 Each meal starts with a canister that's back at the air's temperature, unless you give `canister_c`. So enter pots that you heat back to back as one meal, or the forecast will be too hopeful.
 
-It leaves out wind, the extra heat that a pot loses over a slow flame, and the last gram or so of vapor that a canister never gives up. It hasn't been compared with a real stove. The plan spends weak gas first, so some meals will be close calls: for a margin, raise `min_kpa` and lower `efficiency_percent`.
+It leaves out wind, the extra heat that a pot loses over a slow flame, and the last gram or so of vapor that a canister never gives up. It hasn't been compared with a real stove. The plan spends weak gas first, so some meals will be close calls: use `--colder` if you doubt the weather, and raise `min_kpa` and lower `efficiency_percent` if you doubt the stove.
 
-The plan aims to cook the most meals, then to have a reserve that lights for the most meals, then to carry the least weight, and then to buy the fewest canisters. The search doesn't try everything, so a better plan may exist. If its lightest plan would use up your own canisters before meals that no shop's gas can cook, it saves them for those meals alone, and it does the same if only they would light as the reserve. Six months of meals take a few seconds, or two to three times as long if the lightest plan's reserve wouldn't light.
+The plan aims to cook the most meals, then to have the fewest at risk, then to have a reserve that lights for the most meals, first in the entered weather and then in the cold spell, then to carry the least weight, and then to buy the fewest canisters. The search doesn't try everything, so a better plan may exist. If its lightest plan would use up your own canisters before meals that no shop's gas can cook, it saves them for those meals alone, and it does the same if only they would take a meal out of risk, or light as the reserve. Six months of meals take a few seconds, or two to three times as long if the lightest plan's reserve wouldn't light. A margin makes it take about two to four times as long.
 
 ## What's proved, and what's tested
 
@@ -72,19 +90,24 @@ These are proved of the forecast that the report is given, whatever plan the sea
 - A canister is only added at a stop that sells its kind, and is full.
 - A canister is only left behind at a stop, and is then never used or carried again.
 
+These are proved of the cold spell that the report is given:
+- It buys, leaves and uses the same canisters as the plan, and tries just the meals that the plan cooks. Each burn starts from that canister's own cold-spell gas, even across a stop.
+- A meal is at risk just when its canister's burn in the colder air dies or needs the reserve. That gas then burns in the entered air, until the water is ready or the burn dies.
+- If no meal is at risk, each promised meal's burn lasts in the cold, and the whole reserve is in the pack after it. Leaving a canister at a later stop can still make the cold spell's pack short, on a leg with no cooked meal.
+
 These are proved of the checks that the report makes:
 - A canister lights at its "lights down to" temperature, and has no flame one degree lower.
 - A reserve only passes if it lights for every meal that it's checked against. Otherwise the check gives the shortfall, or if there's none, the first meal for which it wouldn't light. A canister with gas counts as lighting just when its burn would begin with a flame.
 - A burn is flagged just when its canister is above 50 °C at the start or after some step, and the figure is its highest temperature.
 
-Each run first plans without regard to whether the reserve lights, and checks any other plan against that one. It's proved that the chosen plan misses no more meals than that first one does.
+Each run first plans without regard to whether the reserve lights, and checks any other plan against that one. It's proved that the chosen plan misses no more meals than that first one does. In the same way, a trip with a margin is first planned with the margin taken away, and it's proved that the chosen plan misses no more of the trip's meals than that one. That this is the plan you'd get by not asking for a margin is only tested.
 
 The proofs begin with the trip as it was read, and end before the report is put into words. They share the program's formulas for the physics, so they don't show that those are right. Nor do they rule out a crash, or a run that never ends.
 
 These are only tested:
 - The physics: pressure, each fuel's share of the vapor, the heat that's needed, time, cooling, losing the most volatile fuel first, and the blend of a part-used canister. The tests use handbook values, answers worked by hand and two other models.
-- The search: that it buys enough for the meals and for a reserve that lights, that it saves your own gas for the meals and the reserve that need it, that the forecast does what it planned, and that on small trips it does as well as trying every plan.
-- Reading the file, printing the report, and the exit code. That includes running those checks on every leg and cooked meal, printing their warnings, and saying what a new canister would do. The scripts in test/ check the printed plans of two six-month hikes, two six-week ones and 250 short ones against the rules, and against a model that reads the file for itself.
+- The search: that it buys enough for the meals, to take them out of risk and for a reserve that lights, that it saves your own gas for the meals and the reserve that need it, that the forecast does what it planned, and that on small trips it does as well as trying every plan.
+- Reading the file, printing the report, and the exit code. That includes running those checks on every leg and cooked meal, printing their warnings, saying what a new canister would do, and under a meal at risk, where the risk begins and what each canister would do. The scripts in test/ check the printed plans of two six-month hikes, three of six weeks or more and 300 short ones, most of them with a margin too, against the rules, and against a model that reads the file for itself.
 - That a trip with extreme numbers is refused or forecast, with no crash.
 
-The file's ranges and names, and that its vapor pressure data reaches each meal's starting temperature, are checked on each run.
+The file's ranges and names, and that its vapor pressure data reaches each meal's starting temperature, in the cold spell too, are checked on each run.
