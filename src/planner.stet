@@ -164,7 +164,8 @@ fn search(trip: Trip, aim: Aim, width: Int, usual: Draft? = none) -> Draft {
 }
 
 fn needs_own_gas(trip: Trip, id: MealId) -> Bool {
-  not offers(trip, id.leg).any(offer => cooks_all(trip, offer.canister, [id]))
+  meal = trip.legs[id.leg].meals[id.meal]
+  offers(trip, id.leg).all(offer => gas_after(trip.gear, offer.canister, meal) is none)
 }
 
 fn complete(trip: Trip, take start: Draft, aim: Aim, width: Int) -> Draft {
@@ -224,7 +225,8 @@ fn gas_after(gear: Gear, canister: Canister, meal: Meal) -> Gas? {
   if burn.ending is :ready { burn.last().state.gas } else { none }
 }
 
-fn cooks_all(trip: Trip, take canister: Canister, meals: [MealId]) -> Bool {
+fn cooks_all(trip: Trip, kind: Size, gas: Gas, meals: [MealId]) -> Bool {
+  var canister = Canister { kind, gas }
   for id in meals {
     canister.gas =
       gas_after(trip.gear, canister, trip.legs[id.leg].meals[id.meal]) else return false
@@ -285,7 +287,8 @@ fn Stage.protect(self, drafts: [Draft], meal: Size) -> List<Draft> {
     ways = @ways_to_cook(draft, id, trials, held => {
       if not trials.cooks_in_cold(held) { return false }
       held.booked.is_empty() or has_enough.get_or_insert_by(held, () => {
-        cooks_all(@trip, held.canister, [id] + held.booked)
+        gas = trials.entered.get(held.canister) else return false
+        cooks_all(@trip, held.canister.kind, gas, held.booked)
       })
     })
 

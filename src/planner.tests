@@ -509,7 +509,8 @@ test "a booked canister takes meals out of risk, for as long as it can keep its 
   expect start.held[0].booked == [MealId { leg: 0, meal: 20 }]
   rationed = ration(trip, start, :reserve_that_lights)
   expect rationed.missed == 0 and rationed.held[0].meals.size > 1
-  expect not cooks_all(trip, full(winter), [MealId { leg: 0, meal: 0 }] + rationed.held[0].meals)
+  one_more = [MealId { leg: 0, meal: 0 }] + rationed.held[0].meals
+  expect not cooks_all(trip, winter, full(winter).gas, one_more)
 }
 
 test "a ration that starts with some of the usual bookings is borne out" (seed: u64) {
