@@ -100,7 +100,7 @@ These are proved of the checks that the report makes:
 - A reserve only passes if it lights for every meal that it's checked against. Otherwise the check gives the shortfall, or if there's none, the first meal for which it wouldn't light. A canister with gas counts as lighting just when its burn would begin with a flame.
 - A burn is flagged just when its canister is above 50 °C at the start or after some step, and the figure is its highest temperature.
 
-Each run first plans without regard to whether the reserve lights, and checks any other plan against that one. It's proved that the chosen plan misses no more meals than that first one does. In the same way, a trip with a margin is first planned with the margin taken away, and it's proved that the chosen plan misses no more of the trip's meals than that one. That this is the plan you'd get by not asking for a margin is only tested.
+With no margin, a run first plans without regard to whether the reserve lights, and checks any other plan against that one. It's proved that the chosen plan misses no more meals than that first one does. In the same way, a trip with a margin is first planned with the margin taken away, and it's proved that the chosen plan misses no more of the trip's meals than that one. That this is the plan you'd get by not asking for a margin is only tested.
 
 The proofs begin with the trip as it was read, and end before the report is put into words. They share the program's formulas for the physics, so they don't show that those are right. Nor do they rule out a crash, or a run that never ends.
 

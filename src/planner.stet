@@ -84,11 +84,19 @@ pub fn plan(trip: Trip) -> List<LegPlan> { best_draft(trip, beam_width).to_plans
 // with no margin, and any other plan has to do better than that.
 fn best_draft(trip: Trip, width: Int) -> Draft {
   // Asking for a margin never costs her a meal.
-  claim follow(trip, result.to_plans(trip)).missed_meals()
-    <= follow(trip, usual_draft(trip.without_margin(), width).to_plans(trip)).missed_meals()
+  claim if trip.has_margin {
+    follow(trip, result.to_plans(trip)).missed_meals()
+      <= follow(trip, usual_draft(trip.without_margin(), width).to_plans(trip)).missed_meals()
+  }
 
+  // Nor does a reserve that lights.
+  claim if not trip.has_margin {
+    follow(trip, result.to_plans(trip)).missed_meals()
+      <= follow(trip, search(trip, :any_reserve, width).to_plans(trip)).missed_meals()
+  }
+
+  if not trip.has_margin { return usual_draft(trip, width) }
   usual = usual_draft(trip.without_margin(), width)
-  if not trip.has_margin { return usual }
   usual_rank = rank(trip, usual)
   if usual_rank.0 is (_, 0, 0, 0) { return usual }
   var guarded = search(trip, :reserve_that_lights, width, usual)
