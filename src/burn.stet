@@ -195,6 +195,8 @@ pub fn simulate_burn(gear: Gear, canister: Canister, meal: Meal) -> Burn {
     invariant state.gas.is_part_of(canister.gas)
     invariant state.comes_after(readings.last(), gear, canister, meal)
     invariant are_steps(readings, gear, canister, meal)
+
+    // So far no fuel has appeared, and the flame hasn't gone out.
     invariant every reading in readings { reading.state.gas.is_part_of(canister.gas) }
     invariant every reading in readings { reading.has_flame(gear) }
 
