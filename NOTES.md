@@ -1,8 +1,8 @@
 # Notes
 
 ## Open questions about the spec
-- In the cold spell she leaves the same canisters, which can make that spell's pack short of the reserve. On a leg with no meals, that doesn't affect a plan's rank, so she only gets the warning. Should the plan carry more there? Rule 2 is taken to be about the entered weather, and rule 10 about the cold.
-- Warnings of heat are for the entered weather alone, as the ticket says of all the older lines. But colder snow takes a longer burn, so a canister that she warms could pass 50 °C only in the cold spell. Should rule 9 cover that?
+- The ticket on warming says to try "each canister in her pack", and doesn't mention the reserve. Rule 2 is taken to outrank it, so she's never told to warm a spare, or to cook a meal that would burn some of `reserve_g`. Should she be told what warming the reserve would do, for an emergency?
+- A stove that heats its canister could take a warmed one above 50 °C. The line on warming isn't part of the plan, so it has no warning, and she only gets one when she enters that `canister_c` and runs again. Should rule 9 cover the line too?
 
 ## Rules that must always hold
 1. If I'm told that a meal gets cooked, the pressure lasts until its water is ready.
@@ -16,6 +16,8 @@
 9. The plan never takes a canister above 50 °C without warning me.
 10. If I'm told that no meal is at risk, following the plan through the cold spell cooks every meal that it promised, without burning my reserve.
 11. Asking for a margin never gives me a plan that cooks fewer meals.
+12. If I warm that canister to the temperature that I'm given, its pressure lasts until the water is ready.
+13. Being told how to cook a missed meal never changes my plan.
 
 ## Other rules
 The owner has settled these:
@@ -29,13 +31,16 @@ The owner has settled these:
 - Plans go by the most meals cooked, then the fewest at risk, then the fewest for which the reserve wouldn't light, then the fewest for which it wouldn't light in the cold spell, then weight, then canisters bought. Whether a meal may be cooked depends on the reserve's grams alone.
 - A cooked meal whose canister is ever above 50 °C, its start included and before rounding, gets a warning with its highest temperature. That changes neither the plan nor the exit code.
 - A missed meal says what a full canister would do, for each kind that's been on sale by that day, in the order of `canisters`.
-- `--steps` has no lines about the reserve lighting, overheating or new canisters.
+- `--steps` has no lines about the reserve lighting, overheating, new canisters or warming.
 - A day's margin is its `colder_c`, or else `--colder`, or else 0. Both are whole numbers from 0 to 30. A meal that would be refused if its air were that much colder is bad input. If no day has a margin above 0, there's no cold spell.
 - The cold spell follows the same plan, with each meal's air lower by its margin. She buys, leaves and uses the same canisters, each of which keeps its own cold-spell gas, and doesn't try a meal that the plan misses. `water_c` and any `canister_c` stay as entered.
 - A cooked meal is at risk if its canister can't cook it in the cold spell, or could only by burning reserve. That canister's cold-spell gas then burns in the entered air, until the water is ready or the burn fails, whatever that leaves of the reserve.
 - If any day has a margin, the report's second line counts the meals at risk. Each leg lists its own after any missed meals, with the first temperature that fails, going down from the entered air by whole degrees, and what each canister that she may light would do in the cold spell.
 - A leg that gets neither warning about the reserve ends with the cold spell's, if that has one. All other lines, and `--steps`, show the entered weather.
 - The exit code is 4 if every meal is cooked but some are at risk.
+- The cold spell brings no purchase on a leg with no meals, even if its pack is short of the reserve there, and no warnings of heat of its own.
+- A missed meal's last line names the lowest whole `canister_c` at which a canister would cook it, and on a tie, the canister with the lowest number. That's above the temperature that it starts at now, and at most 35 °C. Each canister has the gas that the plan leaves it at that meal, and the air, water and snow are as entered, whatever the margin. If nothing works, there's no line.
+- A temperature beyond the vapor pressure data doesn't work for warming, and isn't bad input.
 
 These were decided here:
 - A plan's weight is the canisters' weight at the start of each leg, times its days.
@@ -52,3 +57,4 @@ These were decided here:
 - A margin on a day with no meals still brings the report's second line.
 - In the cold spell, the reserve is judged for every meal of a leg, cooked or not, as it is in the entered weather.
 - `--steps` exits with the same code as the plan does, even 4.
+- She's only told to warm a canister to a temperature that she could enter as `canister_c`. So every fuel's data has to reach it, even that of a fuel which isn't in the canister.
