@@ -63,6 +63,38 @@ test "so does each of the owner's hikes with a margin" with scenarios {
   })
 }
 
+test "so does each of the owner's hikes about warming a canister" with scenarios {
+  (name, options) = each(
+    ("warming-best-canister", ""),
+    ("warming-tie", ""),
+    ("warming-to-the-limit", ""),
+    ("warming-too-little-gas", ""),
+    ("warming-to-end-of-data", ""),
+    ("warming-between-meals", "--colder 3"),
+  )
+  with_tool(() => {
+    expect run_on(hike_file("{name}.json"), options)
+      == CommandResult { exit_code: 1, stdout: hike_file("{name}.out") }
+  })
+}
+
+test "entering the temperature that she's given cooks the meal, and a degree less doesn't"
+    with scenarios {
+  (celsius, exit_code) = each((4, 0), (3, 1))
+  with_tool(() => {
+    trip = hike_file("warming-best-canister.json")
+    result = run_on(trip.replace(`"water_ml"`, "\"canister_c\": {celsius}, \"water_ml\""))
+    expect result.exit_code == exit_code
+  })
+}
+
+test "--steps says nothing of warming" with scenarios {
+  with_tool(() => {
+    expect run_on(hike_file("warming-best-canister.json"), "--steps 1")
+      == CommandResult { exit_code: 1, stdout: hike_file("warming-best-canister-day-1.out") }
+  })
+}
+
 test "if no day has a margin above 0, there's no cold spell" with scenarios {
   with_tool(() => {
     usual = CommandResult { exit_code: 1, stdout: example_report.utf8_lossy() }

@@ -202,8 +202,8 @@ pub fn Pack.cook(edit self, gear: Gear, meal: Meal, suggested: Size?) -> Outcome
   outcome
 }
 
-// Leaves a canister with just this gas, even if that's less than the reserve. Only a cold spell's
-// pack is drained.
+// Leaves a canister with just this gas, even if that's less than the reserve. The plan's own pack
+// is never drained, only a cold spell's or one that retraces the plan.
 pub fn Pack.drain(edit self, slot: Size, left: Gas) {
   proved require slot < @slots.size and left.is_part_of(@slots[slot].canister.gas)
   claim self == (old self).with_gas(slot, left)

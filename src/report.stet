@@ -9,6 +9,7 @@ import ./meal { Meal }
 import ./pack { Attempt, Outcome, Pack }
 import ./reserve { reserve_state }
 import ./trip { Leg, Trip }
+import ./warming { find_warmings }
 
 const readings_shown = 10
 
@@ -159,6 +160,7 @@ fn describe_overheating(gear: Gear, leg: Leg, forecast: LegForecast) -> Text {
 }
 
 fn describe_misses(gear: Gear, leg: Leg, forecast: LegForecast, kinds_sold: [Size]) -> Text {
+  warmings = find_warmings(gear, leg, forecast)
   var text = ""
   for i, meal in leg.meals {
     :missed(attempts) = forecast.outcomes[i] else continue
@@ -171,6 +173,11 @@ fn describe_misses(gear: Gear, leg: Leg, forecast: LegForecast, kinds_sold: [Siz
     for kind in kinds_sold {
       burn = simulate_burn(gear, Canister { kind, gas: gear.kinds[kind].full }, meal)
       text += "    A new {gear.kinds[kind].name} {describe_ending(burn, meal)}\n"
+    }
+
+    if warmings[i] is some(warming) {
+      canister = label(gear, forecast.start, warming.slot)
+      text += "    To cook it, warm {canister} to {warming.celsius} °C\n"
     }
   }
 

@@ -12,6 +12,7 @@ Days 1-3, from the start
 
   Day 3, breakfast, isn't cooked
     #1 valley-230 has 91.3 g of gas, but too little pressure to light
+    To cook it, warm #1 valley-230 to 9 °C
 
   Left at the end, at 1,500 m
     #1 valley-230  91.3 g  2% propane, 98% butane  lights down to -3 °C

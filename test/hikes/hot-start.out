@@ -15,6 +15,7 @@ Days 1-2, from the start
 
   Day 2, breakfast, isn't cooked
     #1 winter-110 has 97.6 g of gas, but too little pressure to light
+    To cook it, warm #1 winter-110 to -9 °C
 
   Left at the end, at 500 m
     #1 winter-110  91.4 g  17% propane, 83% isobutane  lights down to -19 °C

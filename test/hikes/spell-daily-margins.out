@@ -14,6 +14,7 @@ Days 1-3, from the start
 
   Day 3, breakfast, isn't cooked
     #1 winter-110 has 74.8 g of gas, but too little pressure to light
+    To cook it, warm #1 winter-110 to -6 °C
 
   Day 2, dinner, is at risk from -9 °C. At -20 °C:
     #1 winter-110 loses pressure at -23 °C after 2:34, with 15% of the heat delivered

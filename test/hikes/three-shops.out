@@ -22,6 +22,7 @@ Day 2, from Hut
     #1 winter-110 loses pressure at -23 °C after 6:09, with 26% of the heat delivered
     A new winter-110 loses pressure at -24 °C after 7:08, with 31% of the heat delivered
     A new valley-230 loses pressure at -19 °C after 5:01, with 18% of the heat delivered
+    To cook it, warm #1 winter-110 to 26 °C
 
   Left at the end, at 2,000 m
     #1 winter-110  95.3 g  17% propane, 83% isobutane  lights down to -23 °C
