@@ -73,6 +73,8 @@ fn describe_leg(
   cold: ColdLeg?,
   kinds_sold: [Size],
 ) -> Text {
+  proved require forecast.follows_rules(gear, leg)
+
   days = if leg.days == 1 {
     "Day {leg.first_day}"
   } else {
@@ -160,6 +162,8 @@ fn describe_overheating(gear: Gear, leg: Leg, forecast: LegForecast) -> Text {
 }
 
 fn describe_misses(gear: Gear, leg: Leg, forecast: LegForecast, kinds_sold: [Size]) -> Text {
+  proved require forecast.follows_rules(gear, leg)
+
   warmings = find_warmings(gear, leg, forecast)
   var text = ""
   for i, meal in leg.meals {

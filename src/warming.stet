@@ -1,20 +1,107 @@
 // Finds how warm a canister would have to be to cook a meal that the plan misses.
 import parallel
-import ./burn { Gear }
+import ./burn { Burn, Gear, has_one_course }
 import ./forecast { LegForecast }
+import ./fuel { Celsius }
 import ./meal { Meal }
-import ./pack { Pack }
+import ./pack { Attempt, Pack }
 import ./trip { Leg }
 
 const body_warmth_c = 35
 
-pub data Warming { slot: Size, celsius: Int }
+pub type WholeCelsius = Int where -100 <= it <= 100
+pub data Warming { slot: Size, celsius: WholeCelsius }
+
+// Says that some burn of the canister in `slot` cooks the meal, and spares the reserve.
+spec fn can_cook(gear: Gear, pack: Pack, meal: Meal, slot: Size) -> Bool {
+  any attempt: Attempt {
+    attempt.slot == slot and pack.cooks_with(attempt, gear, meal)
+  }
+}
+
+// Says that this is warmer than the canister is now, that her body can give it, that she could
+// enter it, and that the meal is then cooked.
+spec fn Warming.works(self, gear: Gear, pack: Pack, meal: Meal) -> Bool {
+  start_c = Celsius.of(F64(@celsius)) else return false
+  start_c > meal.lit_at_c()
+    and @celsius <= 35
+    and (every fuel in gear.fuels { fuel.vapor_kpa(start_c) is not none })
+    and can_cook(gear, pack, Meal { ..meal, canister_c: start_c }, @slot)
+}
+
+// Says that `found` works and comes before all others that do, or that none works.
+spec fn is_least(found: Warming?, gear: Gear, pack: Pack, meal: Meal) -> Bool {
+  (if found is some(least) { least.works(gear, pack, meal) }) and every other: Warming {
+    if other.works(gear, pack, meal) {
+      found is some(least) and (least.celsius, least.slot) <= (other.celsius, other.slot)
+    }
+  }
+}
+
+// A canister that can cook a meal isn't her spare, no burn of it dies, and the whole reserve is
+// still there once the water is ready. So that's what she gets by warming one as she's told.
+pub proof fn can_cook_means_it_lasts(gear: Gear, pack: Pack, meal: Meal, slot: Size, burn: Burn) {
+  require can_cook(gear, pack, meal, slot)
+
+  spec canister = pack.slots[slot].canister
+  claim pack.slots[slot].status is :usable and not burn.dies(gear, canister, meal)
+  claim if burn.lasts(gear, canister, meal) {
+    pack.with_gas(slot, burn.last().state.gas).exact_usable_gas() >= pack.reserve
+  }
+
+  if burn.dies(gear, canister, meal) {
+    prove every way: Attempt { not (way.slot == slot and pack.cooks_with(way, gear, meal)) } by {
+      if way.slot == slot and pack.cooks_with(way, gear, meal) {
+        has_one_course(way.burn, burn, gear, canister, meal)
+      }
+    }
+  }
+
+  prove every way: Attempt {
+    if way.slot == slot and pack.cooks_with(way, gear, meal) {
+      not burn.dies(gear, canister, meal)
+        and if burn.lasts(gear, canister, meal) {
+          burn.last().state.gas == way.burn.last().state.gas
+        }
+    }
+  } by {
+    has_one_course(way.burn, burn, gear, canister, meal)
+  }
+}
 
 fn first_that_cooks(gear: Gear, pack: Pack, meal: Meal) -> Size? {
+  claim if result is some(first) { can_cook(gear, pack, meal, first) }
+  claim every other: Attempt {
+    if pack.cooks_with(other, gear, meal) { result is some(first) and first <= other.slot }
+  }
+
   for i, slot in pack.slots {
+    invariant every other: Attempt {
+      if pack.cooks_with(other, gear, meal) { other.slot >= i }
+    }
+
+    if slot.status is not :usable { continue }
+
     // A large pack is mostly full canisters, and one that's just like an earlier one fails too.
-    if slot.status is not :usable or pack.slots[..i].has(slot) { continue }
-    if pack.attempt(gear, meal, i).is_cooked() { return i }
+    if pack.slots[..i].find(slot) is some(twin) {
+      prove every other: Attempt {
+        if other.slot == i and pack.cooks_with(other, gear, meal) {
+          pack.cooks_with(Attempt { ..other, slot: twin }, gear, meal)
+        }
+      }
+
+      continue
+    }
+
+    attempt = pack.attempt(gear, meal, i)
+    if attempt.is_cooked() { return i }
+    prove every other: Attempt {
+      if other.slot == i { not pack.cooks_with(other, gear, meal) }
+    } by {
+      if pack.cooks_with(other, gear, meal) and other.slot == i {
+        has_one_course(other.burn, attempt.burn, gear, slot.canister, meal)
+      }
+    }
   }
 
   none
@@ -23,7 +110,13 @@ fn first_that_cooks(gear: Gear, pack: Pack, meal: Meal) -> Size? {
 // Returns the lowest whole temperature at which a canister cooks the meal, and the first that does.
 // Warmer isn't always better, since a warm burn can leave the data, so this skips no degree.
 fn least_warming(gear: Gear, pack: Pack, meal: Meal) -> Warming? {
-  for celsius in -100..=body_warmth_c {
+  claim is_least(result, gear, pack, meal)
+
+  for celsius in -100..body_warmth_c + 1 {
+    invariant every other: Warming {
+      if other.works(gear, pack, meal) { other.celsius >= celsius }
+    }
+
     start_c = F64(celsius)
 
     // She can't enter a canister_c that's beyond the data of any fuel.
@@ -39,9 +132,18 @@ fn least_warming(gear: Gear, pack: Pack, meal: Meal) -> Warming? {
 }
 
 // Returns the pack as it is before each meal.
-fn packs_before_meals(forecast: LegForecast) -> List<Pack> {
+fn packs_before_meals(gear: Gear, leg: Leg, forecast: LegForecast) -> List<Pack> {
+  proved require forecast.follows_rules(gear, leg)
+  claim result.size == leg.meals.size
+  claim every i, pack in result { pack == forecast.start.after_meals(forecast.outcomes[..i]) }
+
   var pack = forecast.start, packs = List<Pack>()
-  for outcome in forecast.outcomes {
+  for at, outcome in forecast.outcomes {
+    invariant packs.size == at and pack == forecast.start.after_meals(forecast.outcomes[..at])
+    invariant every i, before in packs {
+      before == forecast.start.after_meals(forecast.outcomes[..i])
+    }
+
     packs.push(pack)
     if outcome is :cooked(chosen) { pack.drain(chosen.slot, chosen.burn.last().state.gas) }
   }
@@ -51,7 +153,17 @@ fn packs_before_meals(forecast: LegForecast) -> List<Pack> {
 
 // Returns an entry for each meal, which is none if it's cooked or no warming would cook it.
 pub fn find_warmings(gear: Gear, leg: Leg, forecast: LegForecast) -> List<Warming?> {
-  packs = packs_before_meals(forecast)
+  proved require forecast.follows_rules(gear, leg)
+  claim result.size == leg.meals.size
+  claim every i, found in result {
+    if forecast.outcomes[i] is :missed(_) {
+      is_least(found, gear, forecast.start.after_meals(forecast.outcomes[..i]), leg.meals[i])
+    } else {
+      found is none
+    }
+  }
+
+  packs = packs_before_meals(gear, leg, forecast)
   parallel.filled_by(leg.meals.size, i => {
     if forecast.outcomes[i] is :missed(_) {
       least_warming(gear, packs[i], leg.meals[i])
