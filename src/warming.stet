@@ -76,6 +76,7 @@ fn first_that_cooks(gear: Gear, pack: Pack, meal: Meal) -> Size? {
   }
 
   for i, slot in pack.slots {
+    // No burn of an earlier canister cooks the meal.
     invariant every other: Attempt {
       if pack.cooks_with(other, gear, meal) { other.slot >= i }
     }
@@ -140,9 +141,6 @@ fn packs_before_meals(gear: Gear, leg: Leg, forecast: LegForecast) -> List<Pack>
   var pack = forecast.start, packs = List<Pack>()
   for at, outcome in forecast.outcomes {
     invariant packs.size == at and pack == forecast.start.after_meals(forecast.outcomes[..at])
-    invariant every i, before in packs {
-      before == forecast.start.after_meals(forecast.outcomes[..i])
-    }
 
     packs.push(pack)
     if outcome is :cooked(chosen) { pack.drain(chosen.slot, chosen.burn.last().state.gas) }
