@@ -23,6 +23,9 @@ The plan begins:
 
       Day 3, breakfast, isn't cooked
         #1 valley-230 has 91.3 g of gas, but too little pressure to light
+        To cook it, warm #1 valley-230 to 9 °C
+
+A missed meal's last line gives the lowest whole temperature, up to the 35 °C or so that your body can give, at which a canister in your pack would cook it without burning the reserve. If there's none, there's no line. The meal still counts as missed. **The line takes no account of later meals, so enter that temperature as the meal's `canister_c` and run again.** That run also warns you if the warmed canister would overheat.
 
 Once you've passed a shop, a missed meal also says what a full canister would do, for each kind that's been on sale:
 
@@ -77,7 +80,7 @@ Each meal starts with a canister that's back at the air's temperature, unless yo
 
 It leaves out wind, the extra heat that a pot loses over a slow flame, and the last gram or so of vapor that a canister never gives up. It hasn't been compared with a real stove. The plan spends weak gas first, so some meals will be close calls: use `--colder` if you doubt the weather, and raise `min_kpa` and lower `efficiency_percent` if you doubt the stove.
 
-The plan aims to cook the most meals, then to have the fewest at risk, then to have a reserve that lights for the most meals, first in the entered weather and then in the cold spell, then to carry the least weight, and then to buy the fewest canisters. The search doesn't try everything, so a better plan may exist. If its lightest plan would use up your own canisters before meals that no shop's gas can cook, it saves them for those meals alone, and it does the same if only they would take a meal out of risk, or light as the reserve. Six months of meals take a few seconds, or two to three times as long if the lightest plan's reserve wouldn't light. A margin makes it take about two to four times as long.
+The plan aims to cook the most meals, then to have the fewest at risk, then to have a reserve that lights for the most meals, first in the entered weather and then in the cold spell, then to carry the least weight, and then to buy the fewest canisters. The search doesn't try everything, so a better plan may exist. If its lightest plan would use up your own canisters before meals that no shop's gas can cook, it saves them for those meals alone, and it does the same if only they would take a meal out of risk, or light as the reserve. Six months of meals take a few seconds, or two to three times as long if the lightest plan's reserve wouldn't light. A margin makes it take about two to four times as long, and hundreds of missed meals can add a few seconds.
 
 ## What's proved, and what's tested
 
@@ -100,6 +103,12 @@ These are proved of the checks that the report makes:
 - A reserve only passes if it lights for every meal that it's checked against. Otherwise the check gives the shortfall, or if there's none, the first meal for which it wouldn't light. A canister with gas counts as lighting just when its burn would begin with a flame.
 - A burn is flagged just when its canister is above 50 °C at the start or after some step, and the figure is its highest temperature.
 
+These are proved of the warming that's found for a missed meal:
+- From that temperature, with the gas that the plan leaves it at that meal, the canister's pressure lasts until the water is ready. It isn't a spare, and the whole reserve is left.
+- The temperature is above the one that it starts at now, at most 35 °C, and within every fuel's data. No lower such whole degree works for any canister that you may light, nor does that one for a canister with a lower number. If none is found, none works.
+
+Only the report may look for a warming, once the plan is made, and the compiler checks that.
+
 With no margin, a run first plans without regard to whether the reserve lights, and checks any other plan against that one. It's proved that the chosen plan misses no more meals than that first one does. In the same way, a trip with a margin is first planned with the margin taken away, and it's proved that the chosen plan misses no more of the trip's meals than that one. That this is the plan you'd get by not asking for a margin is only tested.
 
 The proofs begin with the trip as it was read, and end before the report is put into words. They share the program's formulas for the physics, so they don't show that those are right. Nor do they rule out a crash, or a run that never ends.
@@ -107,7 +116,7 @@ The proofs begin with the trip as it was read, and end before the report is put 
 These are only tested:
 - The physics: pressure, each fuel's share of the vapor, the heat that's needed, time, cooling, losing the most volatile fuel first, and the blend of a part-used canister. The tests use handbook values, answers worked by hand and two other models.
 - The search: that it buys enough for the meals, to take them out of risk and for a reserve that lights, that it saves your own gas for the meals and the reserve that need it, that the forecast does what it planned, and that on small trips it does as well as trying every plan.
-- Reading the file, printing the report, and the exit code. That includes running those checks on every leg and cooked meal, printing their warnings, saying what a new canister would do, and under a meal at risk, where the risk begins and what each canister would do. The scripts in test/ check the printed plans of two six-month hikes, three of six weeks or more and 300 short ones, most of them with a margin too, against the rules, and against a model that reads the file for itself.
+- Reading the file, printing the report, and the exit code. That includes running those checks on every leg and cooked meal, printing their warnings, saying what a new canister would do, printing the warming that was found, and under a meal at risk, where the risk begins and what each canister would do. The scripts in test/ check the printed plans of two six-month hikes, three of six weeks or more and 300 short ones, most of them with a margin too, against the rules, and against a model that reads the file for itself. Another runs six months in which every meal is missed.
 - That a trip with extreme numbers is refused or forecast, with no crash.
 
 The file's ranges and names, and that its vapor pressure data reaches each meal's starting temperature, in the cold spell too, are checked on each run.
