@@ -1,0 +1,46 @@
+# Reviews
+
+## 2027-01-08, of 20ef8e9
+
+One bug, in the search.
+
+Tried, with nothing else wrong:
+- Files that are cut short, doubled or piped in, repeated fields, names in other scripts, and the edges of the options.
+- Some 90,000 short trips with extreme numbers, for crashes, and 1,500 new ones against the tests' second model.
+- Some 26,000 trips run again with the pack reversed, less on sale or one canister fewer, and the short ones with the advised warming too. A few plans were heavier than they had to be, and three long trips missed one meal more with the pack in one order than in the other.
+- Six months with 12 kinds on sale, snow to melt and a margin, which took 10 s at most.
+- Some 3,500 trips made of a warm part and a cold part, each with canisters that are known to be enough. These found the bug.
+
+### Bug: the plan burns her cold-weather gas on warm days, and then misses meals that her pack could cook
+
+She has two canisters of valley gas and two of isobutane, for ten warm days and then ten of frost:
+
+    import json
+    trip = json.load(open("examples/high-route.json"))
+    trip["canisters"].append({"name": "iso-230", "gas_g": 230, "empty_g": 150,
+                              "air_warming_w_k": 0.45, "blend_percent": {"isobutane": 100}})
+    trip["reserve_g"] = 0
+    trip["pack"] = [{"canister": name} for name in ["valley-230"] * 2 + ["iso-230"] * 2]
+    meals = [{"name": name, "water_ml": 1000} for name in ["breakfast", "lunch", "dinner"]]
+    trip["days"] = [{"altitude_m": 2000, "temperature_c": celsius, "meals": meals}
+                    for celsius in [15] * 10 + [-4] * 10]
+    print(json.dumps(trip))
+
+**The right answer** is 60 of 60 meals and exit code 0, by using the valley gas while it's warm and the isobutane in the frost. The program agrees that this works: it cooks 30 of 30 for each half alone, on that half's two canisters. It even cooks all 60, buying nothing, if day 1 is given a stop that sells nothing.
+
+**The program** says "This plan cooks 50 of 60 meals", and exits with 1. It cooks 12 of the warm meals on isobutane, and so she has no hot meal from day 17's dinner on, with 157 g left in a valley canister that's too weak for them.
+
+README.md allows that a better plan may exist. But this is no near miss: it's the very harm that SPEC.md sets out to prevent, and the plan that avoids it is the obvious one. Nor is it rare with these two gases. Of 900 such trips, with one to three canisters of each and a cold part from 2 to -6 °C, 220 missed meals. With this pack, meals of 500 and 700 ml each day, 26 warm days and 25 cold ones, it misses 28 of 102. The trips that were tried with only the example's three kinds missed none.
+
+### For the owner to decide
+
+These all look deliberate, or are gaps that README.md or NOTES.md names. Each uses the example's fuels, canisters and stove, with no reserve and at 2,000 m unless it says otherwise.
+
+1. **The line on warming can lead to a dangerous burn, with no warning.** Take `heat_to_canister_percent` 4, data up to 100 °C, one winter-230, and 3,000 g of snow to boil at -25 °C and 1,500 m. She's told to warm it to -23 °C. Only a second run shows that the burn then reaches 94 °C. NOTES.md already asks about this.
+2. **A reserve can pass, yet cook nothing.** It only has to give a first flame. With one winter-110, `reserve_g` 20 and four meals of 500 ml at -14 °C, there's no warning and the exit code is 0, though a fifth such meal would lose pressure. Should the reserve have to last through a meal?
+3. **She can be told to leave the canister that warming would make work.** With a full winter-230, a stop that sells winter-110, and two meals of 500 ml at -22 °C and 1,500 m, she's told to leave it and carry no gas at all, and gets no line on warming. Without the stop, she's told that warming it to -19 °C cooks either meal.
+4. **Entering the advised `canister_c` may leave the meal missed.** Pack two winter-230 with 26 g and 190 g left, used at 10 °C. Day 1 has 300 ml at 2 °C. Day 2, at -8 °C and 1,000 m, has 1,500 g of snow to boil, then 1,500 ml and 800 ml. She's told to warm #2 to -3 °C for the snow. Once she enters that, the new plan moves day 1's meal to #2, so that the snow still fails and the later meals keep their gas, and now says 0 °C. It doesn't say why.
+5. **She can be told to buy a canister that she doesn't need.** Pack three winter-110, for 500 and 700 ml a day, with 12 days at 18 °C and 2 at -12 °C. All 28 meals are cooked. If day 1 has a stop that sells winter-110, she's told to buy a fourth, and carries 840 g in place of 630 g.
+6. **Pots that are heated back to back look safe if they're entered apart.** One winter-230 at -14 °C cooks two meals of 1,500 ml, but fails at 82% of one meal of 3,000 ml. README.md warns of this, but the report doesn't.
+7. **A feeble flame counts as fully efficient.** With `min_kpa` 0.5, a valley-230 with 100 g left, used at 10 °C, boils 1,000 ml at -4 °C in 29 minutes, on no more gas than a full flame takes. A real pot might never boil.
+8. **A stop can leave the cold spell's pack short, with exit code 0.** Pack a winter-230 and a winter-110, with `reserve_g` 189 and `--colder 8`. Melt 3,000 g of snow at -2 °C and 1,500 m, and end with a day that has a stop and no meals. She's told to leave the full winter-110, and then warned that the cold spell's pack is 1.2 g short.
