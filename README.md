@@ -88,7 +88,7 @@ These are proved of the forecast that the report is given, whatever plan the sea
 - A meal only counts as cooked if the canister has gas, and the stove's least pressure, at every step until the pot has had the heat that it needs.
 - A burn starts with an unheated pot, and skips no step. Each step draws at most a 2,000th of a full canister, before each fuel's share is rounded up to a microgram. The pot gains just the stove's share of the heat of the gas that was burned.
 - Each burn starts from the blend that its canister was last left with, even across a stop, and leaves its last blend there. No canister ever gains fuel, or changes while it isn't lit. A missed meal uses no gas.
-- A meal is only missed if no usable canister in the pack, as it is then, has a burn that cooks it and spares the reserve. Each one's burn ends for the reason that's recorded.
+- A meal is only missed if no canister that you may light, with the gas that the plan has left in it, can cook it and spare the reserve. The reason that's recorded for each is true. A different plan might still have cooked that meal.
 - No meal or stop takes the pack below the reserve, or further below it. A reserve canister is never used or left behind.
 - A canister is only added at a stop that sells its kind, and is full.
 - A canister is only left behind at a stop, and is then never used or carried again.
@@ -99,17 +99,21 @@ These are proved of the cold spell that the report is given:
 - If no meal is at risk, each promised meal's burn lasts in the cold, and the whole reserve is in the pack after it. Leaving a canister at a later stop can still make the cold spell's pack short, on a leg with no cooked meal.
 
 These are proved of the checks that the report makes:
-- A canister lights at its "lights down to" temperature, and has no flame one degree lower.
-- A reserve only passes if it lights for every meal that it's checked against. Otherwise the check gives the shortfall, or if there's none, the first meal for which it wouldn't light. A canister with gas counts as lighting just when its burn would begin with a flame.
+- At the altitude shown, a canister lights at its "lights down to" temperature, and has no flame one degree lower.
+- A reserve only passes if it lights for every meal that it's checked against. Otherwise the check gives the shortfall, or if there's none, the first meal for which it wouldn't light.
 - A burn is flagged just when its canister is above 50 °C at the start or after some step, and the figure is its highest temperature.
+
+To light only means that a burn would begin with a flame. A canister or a reserve that lights may still lose pressure before the water is ready.
 
 These are proved of the warming that's found for a missed meal:
 - From that temperature, with the gas that the plan leaves it at that meal, the canister's pressure lasts until the water is ready. It isn't a spare, and the whole reserve is left.
-- The temperature is above the one that it starts at now, at most 35 °C, and within every fuel's data. No lower such whole degree works for any canister that you may light, nor does that one for a canister with a lower number. If none is found, none works.
+- It's the lowest whole temperature that works for any canister that you may light, and on a tie, the canister with the lowest number. If none is found, none works. This only counts temperatures that are above the canister's present one, at most 35 °C, and within every fuel's data.
 
-Only the report may look for a warming, once the plan is made, and the compiler checks that.
+That's for the plan as it stands. Entering the temperature makes a new plan, which may use the canister earlier and still miss the meal. Looking for a warming never changes the plan, since the compiler checks that only the report does it.
 
-With no margin, a run first plans without regard to whether the reserve lights, and checks any other plan against that one. It's proved that the chosen plan misses no more meals than that first one does. In the same way, a trip with a margin is first planned with the margin taken away, and it's proved that the chosen plan misses no more of the trip's meals than that one. That this is the plan you'd get by not asking for a margin is only tested.
+Nothing proves that a plan is the best one, or even a good one. Just two things are proved of how it's chosen:
+- With no margin, it misses no more meals than a first plan, which the search makes without trying for a reserve that lights.
+- With a margin, it misses no more meals than a first plan, which the search makes with the margin taken away. That this is the plan you'd get by not asking for a margin is only tested.
 
 The proofs begin with the trip as it was read, and end before the report is put into words. They share the program's formulas for the physics, so they don't show that those are right. Nor do they rule out a crash, or a run that never ends.
 
