@@ -44,3 +44,45 @@ These all look deliberate, or are gaps that README.md or NOTES.md names. Each us
 6. **Pots that are heated back to back look safe if they're entered apart.** One winter-230 at -14 °C cooks two meals of 1,500 ml, but fails at 82% of one meal of 3,000 ml. README.md warns of this, but the report doesn't.
 7. **A feeble flame counts as fully efficient.** With `min_kpa` 0.5, a valley-230 with 100 g left, used at 10 °C, boils 1,000 ml at -4 °C in 29 minutes, on no more gas than a full flame takes. A real pot might never boil.
 8. **A stop can leave the cold spell's pack short, with exit code 0.** Pack a winter-230 and a winter-110, with `reserve_g` 189 and `--colder 8`. Melt 3,000 g of snow at -2 °C and 1,500 m, and end with a day that has a stop and no meals. She's told to leave the full winter-110, and then warned that the cold spell's pack is 1.2 g short.
+
+## 2027-01-08, of c770022
+
+One new bug, which costs weight and no meals. The code hasn't changed since the review above, so that one's bug and questions still stand.
+
+Tried, with nothing else wrong:
+- Some 1,900 trips of up to four weeks, each planned with a margin, with that cold as the entered weather, and with a larger reserve. None missed a meal, or left one at risk, that another of those plans showed to be avoidable. One plan was 12% heavier than another that would have done, and the rest were within about 5%.
+- Some 9,000 packs that are known to be enough, most with days in random or falling order of temperature, or with margins, reserves or shops. None of the 6,000 with gas to spare went wrong. Of the 3,000 with none to spare, two missed a meal, and two left one or two at risk.
+- Files with a byte order mark, CRLF or another encoding, or reached through a link. Nulls, quoted numbers, fractions and exponents in place of plain numbers, and blends that nearly add up.
+- Entering a canister as `used` partway through a hike. The coldest meal that it could then cook moved by half a degree at most.
+- The owner's cases, which all match, but for the three that turns.jsonl replaces.
+- Long legs, large packs, large reserves, and winter gas that's seldom on sale. Six months with regular stops took 17 s at most.
+- Some 3,400 trips with winter gas in her pack, weaker gas on sale, and a cold last morning. These found the bug.
+
+### Bug: she's told to leave full winter canisters behind, and carry 1.5 kg more of weak gas in their place
+
+She has three winter canisters and a reserve of 20 g, and the shop only sells valley gas. Four weeks of frost end with one morning that's too cold for any of her gas to cook:
+
+    import json
+    trip = json.load(open("examples/high-route.json"))  # Its reserve_g is 20.
+    trip["pack"] = [{"canister": "winter-230"}] * 3
+    meals = [{"name": "breakfast", "water_ml": 500}, {"name": "dinner", "water_ml": 700}]
+    trip["days"] = [{"altitude_m": 2000, "temperature_c": -10, "meals": meals} for _ in range(28)]
+    trip["days"].append({"altitude_m": 2000, "temperature_c": -23, "meals": meals[:1]})
+    trip["days"][0]["resupply"] = {"name": "Town", "sells": ["valley-230"]}
+    print(json.dumps(trip))
+
+**The right answer** is to keep all three, buy 4 valley canisters, and carry 7 that weigh 2,620 g, or less. One winter canister stays full, and lights down to -24 °C as the reserve, while the other two cook. That's as good for the meals and the reserve, and NOTES.md then ranks plans by weight. The program agrees that it works: it gives that load if the last morning is at -20 °C, or if #1 is marked as a spare and `reserve_g` is 0.
+
+**The program** says to leave #2 and #3, both full, to buy 10 valley canisters, and to carry 11 that weigh 4,080 g. It cooks the same 56 of 57 meals. That's just the load that it gives if she never had #2 and #3.
+
+README.md allows that a better plan may exist, and says that her canisters may be saved for the reserve. But these two are neither saved nor used. She throws away her best gas, buys six more canisters, and carries 56% more for a month, and how many to carry is one of the two things that SPEC.md asks for.
+
+Of 288 such trips, with two or three winter canisters and 10 to 28 days at 0 to -10 °C, 32 were over 10% heavier than the plan with a spare, and 14 were over 25% heavier. A margin can bring it on too, with no meal missed: with the last morning at -19 °C and `--colder 3`, two winter canisters, `reserve_g` 50, and 42 days at -3 °C with that shop every 14, she leaves a full one and sets out with 1,860 g. Cooking on that one, and saving the other for the last morning and the reserve, takes 1,130 g.
+
+### For the owner to decide
+
+These go on from the list above, with the same gear.
+
+9. **She can be told to carry kilos that warming would save, and isn't told so.** The line on warming is only for missed meals. With an empty pack, `reserve_g` 20, a stop that sells valley-230, and a week of 500 and 700 ml a day at -14 °C, she buys 8 canisters, weighing 2,960 g. With `canister_c` 15 on each meal, she buys one, of 370 g. Should the report say so?
+10. **A spare that can't light gets no warning.** Pack a winter-230, and as the spare a valley-230 with 60 g left, used at 10 °C. With a meal at -12 °C, the exit code is 0, and the only sign is "lights down to -3 °C" in the last table. NOTES.md leaves spares out of that check, but its rule 7 reads as though they were covered.
+11. **A very large pack is slow.** Six months with no stop take 10 s on 30 winter-230, or 38 s with `--colder 5`. Melting snow on 70 of them, with that margin, takes 103 s on four cores. Nobody carries that many, though someone at a base camp might enter them.
