@@ -71,6 +71,8 @@ test "so does each of the owner's hikes about warming a canister" with scenarios
     ("warming-too-little-gas", ""),
     ("warming-to-end-of-data", ""),
     ("warming-between-meals", "--colder 3"),
+    ("warming-overheats", ""),
+    ("warming-cooler-canister", ""),
   )
   with_tool(() => {
     expect run_on(hike_file("{name}.json"), options)
