@@ -2,7 +2,6 @@
 
 ## Open questions about the spec
 - The ticket on warming says to try "each canister in her pack", and doesn't mention the reserve. Rule 2 is taken to outrank it, so she's never told to warm a spare, or to cook a meal that would burn some of `reserve_g`. Should she be told what warming the reserve would do, for an emergency?
-- A stove that heats its canister could take a warmed one above 50 °C. The line on warming isn't part of the plan, so it has no warning, and she only gets one when she enters that `canister_c` and runs again. Should rule 9 cover the line too?
 
 ## Rules that must always hold
 1. If I'm told that a meal gets cooked, the pressure lasts until its water is ready.
@@ -16,7 +15,7 @@
 9. The plan never takes a canister above 50 °C without warning me.
 10. If I'm told that no meal is at risk, following the plan through the cold spell cooks every meal that it promised, without burning my reserve.
 11. Asking for a margin never gives me a plan that cooks fewer meals.
-12. If I warm that canister to the temperature that I'm given, its pressure lasts until the water is ready.
+12. If I warm that canister to the temperature that I'm given, its pressure lasts until the water is ready, and it never goes above 50 °C.
 13. Being told how to cook a missed meal never changes my plan.
 
 ## Other rules
@@ -40,6 +39,7 @@ The owner has settled these:
 - The exit code is 4 if every meal is cooked but some are at risk.
 - The cold spell brings no purchase on a leg with no meals, even if its pack is short of the reserve there, and no warnings of heat of its own.
 - A missed meal's last line names the lowest whole `canister_c` at which a canister would cook it, and on a tie, the canister with the lowest number. That's above the temperature that it starts at now, and at most 35 °C. Each canister has the gas that the plan leaves it at that meal, and the air, water and snow are as entered, whatever the margin. If nothing works, there's no line.
+- A warming whose burn would ever be above 50 °C doesn't work, so the line names the lowest that does, on any canister.
 - A temperature beyond the vapor pressure data doesn't work for warming, and isn't bad input.
 
 These were decided here:

@@ -61,6 +61,11 @@ pub fn Burn.overheats_to(self) -> F64? {
   hottest
 }
 
+// Says that the canister is never above 50 °C, from the moment that it's lit.
+pub spec fn Burn.stays_cool(self) -> Bool {
+  not any reading in @readings { reading.state.canister_c > 50.0 }
+}
+
 // Says that there's gas, and that `kpa` is the pressure of this reading's own blend and
 // temperature.
 spec fn Reading.is_measured(self, gear: Gear, meal: Meal) -> Bool {
@@ -169,15 +174,19 @@ proof fn steps_agree(
   if at > 0 { steps_agree(a, b, at - 1, gear, canister, meal) }
 }
 
-// If one burn of a canister lasts, no other dies, or ends with different gas.
+// If one burn of a canister lasts, no other dies, ends with different gas or gets any hotter.
 pub proof fn has_one_course(burn: Burn, other: Burn, gear: Gear, canister: Canister, meal: Meal) {
   require burn.lasts(gear, canister, meal)
   claim not other.dies(gear, canister, meal)
   claim if other.lasts(gear, canister, meal) { other.last().state.gas == burn.last().state.gas }
+  claim if other.lasts(gear, canister, meal) and burn.stays_cool() { other.stays_cool() }
 
   spec common = min(burn.readings.size, other.readings.size)
   if common > 0 and are_steps(other.readings, gear, canister, meal) {
     steps_agree(burn.readings, other.readings, common - 1, gear, canister, meal)
+    prove every i in 0..common { identical(burn.readings[i], other.readings[i]) } by {
+      steps_agree(burn.readings, other.readings, i, gear, canister, meal)
+    }
   }
 }
 

@@ -12,15 +12,19 @@ const body_warmth_c = 35
 pub type WholeCelsius = Int where -100 <= it <= 100
 pub data Warming { slot: Size, celsius: WholeCelsius }
 
-// Says that some burn of the canister in `slot` cooks the meal, and spares the reserve.
+// Says that the burn cooks the meal, spares the reserve and is never above 50 °C.
+spec fn is_safe_way(attempt: Attempt, gear: Gear, pack: Pack, meal: Meal) -> Bool {
+  pack.cooks_with(attempt, gear, meal) and attempt.burn.stays_cool()
+}
+
 spec fn can_cook(gear: Gear, pack: Pack, meal: Meal, slot: Size) -> Bool {
   any attempt: Attempt {
-    attempt.slot == slot and pack.cooks_with(attempt, gear, meal)
+    attempt.slot == slot and is_safe_way(attempt, gear, pack, meal)
   }
 }
 
 // Says that this is warmer than the canister is now, that her body can give it, that she could
-// enter it, and that the meal is then cooked.
+// enter it, and that the meal is then cooked safely.
 spec fn Warming.works(self, gear: Gear, pack: Pack, meal: Meal) -> Bool {
   start_c = Celsius.of(F64(@celsius)) else return false
   start_c > meal.lit_at_c()
@@ -38,8 +42,9 @@ spec fn is_least(found: Warming?, gear: Gear, pack: Pack, meal: Meal) -> Bool {
   }
 }
 
-// A canister that can cook a meal isn't her spare, no burn of it dies, and the whole reserve is
-// still there once the water is ready. So that's what she gets by warming one as she's told.
+// A canister that can cook a meal isn't her spare, no burn of it dies or is ever above 50 °C, and
+// the whole reserve is still there once the water is ready. So that's what she gets by warming one
+// as she's told.
 pub proof fn can_cook_means_it_lasts(gear: Gear, pack: Pack, meal: Meal, slot: Size, burn: Burn) {
   require can_cook(gear, pack, meal, slot)
 
@@ -47,21 +52,24 @@ pub proof fn can_cook_means_it_lasts(gear: Gear, pack: Pack, meal: Meal, slot: S
   claim pack.slots[slot].status is :usable and not burn.dies(gear, canister, meal)
   claim if burn.lasts(gear, canister, meal) {
     pack.with_gas(slot, burn.last().state.gas).exact_usable_gas() >= pack.reserve
+      and not any reading in burn.readings { reading.state.canister_c > 50.0 }
   }
 
   if burn.dies(gear, canister, meal) {
-    prove every way: Attempt { not (way.slot == slot and pack.cooks_with(way, gear, meal)) } by {
-      if way.slot == slot and pack.cooks_with(way, gear, meal) {
+    prove every way: Attempt {
+      not (way.slot == slot and is_safe_way(way, gear, pack, meal))
+    } by {
+      if way.slot == slot and is_safe_way(way, gear, pack, meal) {
         has_one_course(way.burn, burn, gear, canister, meal)
       }
     }
   }
 
   prove every way: Attempt {
-    if way.slot == slot and pack.cooks_with(way, gear, meal) {
+    if way.slot == slot and is_safe_way(way, gear, pack, meal) {
       not burn.dies(gear, canister, meal)
         and if burn.lasts(gear, canister, meal) {
-          burn.last().state.gas == way.burn.last().state.gas
+          burn.last().state.gas == way.burn.last().state.gas and burn.stays_cool()
         }
     }
   } by {
@@ -72,13 +80,13 @@ pub proof fn can_cook_means_it_lasts(gear: Gear, pack: Pack, meal: Meal, slot: S
 fn first_that_cooks(gear: Gear, pack: Pack, meal: Meal) -> Size? {
   claim if result is some(first) { can_cook(gear, pack, meal, first) }
   claim every other: Attempt {
-    if pack.cooks_with(other, gear, meal) { result is some(first) and first <= other.slot }
+    if is_safe_way(other, gear, pack, meal) { result is some(first) and first <= other.slot }
   }
 
   for i, slot in pack.slots {
     // No burn of an earlier canister cooks the meal.
     invariant every other: Attempt {
-      if pack.cooks_with(other, gear, meal) { other.slot >= i }
+      if is_safe_way(other, gear, pack, meal) { other.slot >= i }
     }
 
     if slot.status is not :usable { continue }
@@ -86,8 +94,8 @@ fn first_that_cooks(gear: Gear, pack: Pack, meal: Meal) -> Size? {
     // A large pack is mostly full canisters, and one that's just like an earlier one fails too.
     if pack.slots[..i].find(slot) is some(twin) {
       prove every other: Attempt {
-        if other.slot == i and pack.cooks_with(other, gear, meal) {
-          pack.cooks_with(Attempt { ..other, slot: twin }, gear, meal)
+        if other.slot == i and is_safe_way(other, gear, pack, meal) {
+          is_safe_way(Attempt { ..other, slot: twin }, gear, pack, meal)
         }
       }
 
@@ -97,9 +105,9 @@ fn first_that_cooks(gear: Gear, pack: Pack, meal: Meal) -> Size? {
     attempt = pack.attempt(gear, meal, i)
     if attempt.is_cooked() { return i }
     prove every other: Attempt {
-      if other.slot == i { not pack.cooks_with(other, gear, meal) }
+      if other.slot == i { not is_safe_way(other, gear, pack, meal) }
     } by {
-      if pack.cooks_with(other, gear, meal) and other.slot == i {
+      if is_safe_way(other, gear, pack, meal) and other.slot == i {
         has_one_course(other.burn, attempt.burn, gear, slot.canister, meal)
       }
     }

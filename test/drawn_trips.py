@@ -43,17 +43,31 @@ def random_trip(rng):
     return trip
 
 
-def hot_trip(rng):
-    """Makes a trip whose stove heats the canister, and whose canisters may start out hot."""
+def trip_with_hot_stove(rng, percent):
     trip = random_trip(rng)
     kpa_at_100_c = {"propane": 4400, "isobutane": 1986, "butane": 1526}
     for fuel in trip["fuels"]:
         fuel["vapor_pressure_c_kpa"].append([100, kpa_at_100_c[fuel["name"]]])
-    trip["stove"]["heat_to_canister_percent"] = 1.5
+    trip["stove"]["heat_to_canister_percent"] = percent
+    return trip
+
+
+def hot_trip(rng):
+    """Makes a trip whose stove heats the canister, and whose canisters may start out hot."""
+    trip = trip_with_hot_stove(rng, 1.5)
     for day in trip["days"]:
         for meal in day["meals"]:
             if rng.random() < 0.5:
                 meal["canister_c"] = rng.uniform(45, 55)
+    return trip
+
+
+def frozen_trip(rng):
+    """Makes a trip on which nothing lights unless it's warmed, and may then overheat."""
+    trip = trip_with_hot_stove(rng, rng.uniform(2, 5))
+    for day in trip["days"]:
+        day["temperature_c"] = rng.randint(-40, -33)
+        day["meals"] = [{"name": "dinner", "snow_to_boil_g": rng.randint(200, 2000)}]
     return trip
 
 

@@ -326,27 +326,39 @@ class Reader:
         self.read_warming(meal)
 
     def read_warming(self, meal):
-        """These burns stay within the data, so if one fails, so would any that started colder."""
         start_c = meal.get("canister_c", meal["temperature_c"])
 
         def cooks_at(canister, celsius, margin_kpa):
             warmed = {**meal, "canister_c": celsius}
             return start_c < celsius <= 35 and self.cooks(canister, warmed, margin_kpa)
 
+        def hottest_c(canister, celsius):
+            return self.model_burn(canister, {**meal, "canister_c": celsius}, -model_kpa).hottest_c
+
+        def works_by(canister, celsius):
+            """If a burn doesn't cook the meal, nor would any that started colder."""
+            while cooks_at(canister, celsius, model_kpa):
+                if hottest_c(canister, celsius) <= 50 - model_c:
+                    return True
+                self.seen["too hot to warm"] += 1
+                celsius -= 1
+            return False
+
         row = self.take_if(r"To cook it, warm #(\d+) (\S+) to (\S+) °C")
         self.seen["warm" if row else "can't warm"] += 1
         if not row:
             for number, each in self.usable().items():
-                self.check(not cooks_at(each, 35, model_kpa), f"warming #{number} would cook it")
+                self.check(not works_by(each, 35), f"warming #{number} would cook it")
             return
 
         chosen, celsius = int(row[1]), int(row[3])
         canister = self.usable().get(chosen)
         self.check(canister and canister.kind["name"] == row[2], "she may light that canister")
         self.check(cooks_at(canister, celsius, -model_kpa), "warming it cooks the meal")
+        self.check(hottest_c(canister, celsius) <= 50 + model_c, "and never takes it above 50 °C")
         for number, each in self.usable().items():
             rival_c = celsius if number < chosen else celsius - 1
-            self.check(not cooks_at(each, rival_c, model_kpa), f"#{number} cooks at {rival_c} °C")
+            self.check(not works_by(each, rival_c), f"#{number} cooks at {rival_c} °C or less")
 
     def is_true_reason(self, reason, canister, meal):
         """A close call may go either way, so this burns with a little more and less to spare."""
