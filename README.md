@@ -25,7 +25,7 @@ The plan begins:
         #1 valley-230 has 91.3 g of gas, but too little pressure to light
         To cook it, warm #1 valley-230 to 9 °C
 
-A missed meal's last line gives the lowest whole temperature, up to the 35 °C or so that your body can give, at which a canister in your pack would cook it without burning the reserve. If there's none, there's no line. The meal still counts as missed. **The line takes no account of later meals, so enter that temperature as the meal's `canister_c` and run again.** That run also warns you if the warmed canister would overheat.
+A missed meal's last line gives the lowest whole temperature, up to the 35 °C or so that your body can give, at which a canister in your pack would cook it without burning the reserve or ever going above 50 °C. If there's none, there's no line. The meal still counts as missed. **The line takes no account of later meals, so enter that temperature as the meal's `canister_c` and run again.**
 
 Once you've passed a shop, a missed meal also says what a full canister would do, for each kind that's been on sale:
 
@@ -106,7 +106,7 @@ These are proved of the checks that the report makes:
 To light only means that a burn would begin with a flame. A canister or a reserve that lights may still lose pressure before the water is ready.
 
 These are proved of the warming that's found for a missed meal:
-- From that temperature, with the gas that the plan leaves it at that meal, the canister's pressure lasts until the water is ready. It isn't a spare, and the whole reserve is left.
+- From that temperature, with the gas that the plan leaves it at that meal, the canister's pressure lasts until the water is ready, and it's never above 50 °C. It isn't a spare, and the whole reserve is left.
 - It's the lowest whole temperature that works for any canister that you may light, and on a tie, the canister with the lowest number. If none is found, none works. This only counts temperatures that are above the canister's present one, at most 35 °C, and within every fuel's data.
 
 That's for the plan as it stands. Entering the temperature makes a new plan, which may use the canister earlier and still miss the meal. Looking for a warming never changes the plan, since the compiler checks that only the report does it.

@@ -84,7 +84,7 @@ fn first_that_cooks(gear: Gear, pack: Pack, meal: Meal) -> Size? {
   }
 
   for i, slot in pack.slots {
-    // No burn of an earlier canister cooks the meal.
+    // No burn of an earlier canister cooks the meal safely.
     invariant every other: Attempt {
       if is_safe_way(other, gear, pack, meal) { other.slot >= i }
     }
@@ -103,7 +103,7 @@ fn first_that_cooks(gear: Gear, pack: Pack, meal: Meal) -> Size? {
     }
 
     attempt = pack.attempt(gear, meal, i)
-    if attempt.is_cooked() { return i }
+    if attempt.is_cooked() and attempt.burn.overheats_to() is none { return i }
     prove every other: Attempt {
       if other.slot == i { not is_safe_way(other, gear, pack, meal) }
     } by {
@@ -117,7 +117,7 @@ fn first_that_cooks(gear: Gear, pack: Pack, meal: Meal) -> Size? {
 }
 
 // Returns the lowest whole temperature at which a canister cooks the meal, and the first that does.
-// Warmer isn't always better, since a warm burn can leave the data, so this skips no degree.
+// Warmer isn't always better, since a burn can overheat or leave the data, so this skips no degree.
 fn least_warming(gear: Gear, pack: Pack, meal: Meal) -> Warming? {
   claim is_least(result, gear, pack, meal)
 
