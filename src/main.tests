@@ -97,6 +97,16 @@ test "--steps says nothing of warming" with scenarios {
   })
 }
 
+test "her valley gas goes on the warm days, and leaves her isobutane for the frost" with scenarios {
+  with_tool(() => {
+    trip = hike_file("warm-then-frost.json")
+    expect run_on(trip).stdout.lines().first()
+      == "This plan cooks 60 of 60 meals, and buys 0 canisters."
+    expect run_on(trip, "--steps 21")
+      == CommandResult { exit_code: 0, stdout: "The stove isn't lit on day 21.\n" }
+  })
+}
+
 test "if no day has a margin above 0, there's no cold spell" with scenarios {
   with_tool(() => {
     usual = CommandResult { exit_code: 1, stdout: example_report.utf8_lossy() }
