@@ -17,6 +17,7 @@
 11. Asking for a margin never gives me a plan that cooks fewer meals.
 12. If I warm that canister to the temperature that I'm given, its pressure lasts until the water is ready, and it never goes above 50 °C.
 13. Being told how to cook a missed meal never changes my plan.
+14. I don't miss cold meals because my better gas went on warm ones that my weaker gas could have cooked.
 
 ## Other rules
 The owner has settled these:

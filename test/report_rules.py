@@ -405,12 +405,17 @@ class Reader:
             self.check(lights and spare_kpa(int(celsius) - 1) < model_kpa, "it lights down to that")
 
 
-def check_trip(trip, margin=0):
-    """Returns how often the report has each outcome, action and reason for a miss."""
+def run_program(trip, margin=0):
     Path("trip.json").write_text(json.dumps(trip))
     command = [os.environ["PROGRAM"], "trip.json", *(["--colder", str(margin)] if margin else [])]
     run = subprocess.run(command, capture_output=True, encoding="utf-8")
     assert run.stderr == "", run.stderr
+    return run
+
+
+def check_trip(trip, margin=0):
+    """Returns how often the report has each outcome, action and reason for a miss."""
+    run = run_program(trip, margin)
     reader = Reader(trip, run.stdout, margin)
     reader.read_report()
     exit_code = 1 if reader.seen["missed"] else 4 if reader.seen["at risk"] else 0
