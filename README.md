@@ -80,7 +80,7 @@ Each meal starts with a canister that's back at the air's temperature, unless yo
 
 It leaves out wind, the extra heat that a pot loses over a slow flame, and the last gram or so of vapor that a canister never gives up. It hasn't been compared with a real stove. The plan spends weak gas first, so some meals will be close calls: use `--colder` if you doubt the weather, and raise `min_kpa` and lower `efficiency_percent` if you doubt the stove.
 
-The plan aims to cook the most meals, then to have the fewest at risk, then to have a reserve that lights for the most meals, first in the entered weather and then in the cold spell, then to carry the least weight, and then to buy the fewest canisters. The search doesn't try everything, so a better plan may exist. If its lightest plan would use up your own canisters before meals that no shop's gas can cook, it saves them for those meals alone, and it does the same if only they would take a meal out of risk, or light as the reserve. Six months of meals take a few seconds, or two to three times as long if the lightest plan's reserve wouldn't light. A margin makes it take about two to four times as long, and hundreds of missed meals can add a few seconds.
+The plan aims to cook the most meals, then to have the fewest at risk, then to have a reserve that lights for the most meals, first in the entered weather and then in the cold spell, then to carry the least weight, and then to buy the fewest canisters. The search doesn't try everything, so a better plan may exist. If its lightest plan would use up your own canisters before meals that no shop's gas can cook, it saves them for those meals alone, and it does the same if only they would take a meal out of risk, or light as the reserve. It first spends the gas with the least pressure. If that costs you anything, it tries again, and spends the gas that could do least for the meals to come. Six months of meals take a few seconds, or two to three times as long if the lightest plan's reserve wouldn't light. A margin makes it take about two to four times as long, and hundreds of missed meals can add a few seconds.
 
 ## What's proved, and what's tested
 

@@ -64,7 +64,13 @@ pub fn Gas.without(self, vapor: Vapor, micrograms: F64) -> Gas {
 
 // Returns the blend that's left once vapor has been drawn off at a steady temperature, `step`
 // micrograms at a time, until it weighs `target`. Returns none outside the vapor pressure data.
-pub fn Gas.boiled_down(self, fuels: [Fuel], celsius: F64, target: Micrograms, step: F64) -> Gas? {
+pub fn Gas.boiled_down(
+  take self,
+  fuels: [Fuel],
+  celsius: F64,
+  target: Micrograms,
+  step: F64,
+) -> Gas? {
   require target <= @total(), step > 0.0
 
   var gas = self

@@ -10,6 +10,7 @@ import ./draft { Draft, Held, Losses, MealId, Weather, offers }
 import ./forecast { LegPlan, follow }
 import ./gas { Gas, to_grams }
 import ./meal { Meal }
+import ./outlook { Demand, Outlook }
 import ./reserve { reserve_lights }
 import ./trip { Trip }
 
@@ -21,6 +22,10 @@ const drafts_per_load = 2
 
 type Aim = any_reserve | reserve_that_lights
 
+// How the search tells which of two drafts has the better gas left. `pressure` holds each fuel's
+// vapor pressure. An `outlook` only knows her own canisters, so it's just for a ration.
+type Yardstick = pressure(List<F64>) | outlook(Outlook)
+
 // What the search needs to know on one leg.
 type Stage {
   trip: read Trip,
@@ -28,7 +33,7 @@ type Stage {
   offers: List<Held>,
   has_passed_shop: Bool,
   goals: LightingGoals,
-  volatilities: [F64],
+  yardstick: read Yardstick,
   width: Int,
 }
 
@@ -38,7 +43,7 @@ data Goal { meal: Meal, weather: Weather }
 // A leg's goals, by where the gas for them can come from.
 data LightingGoals { from_shop: List<Goal> = [], from_pack: List<Goal> = [] }
 
-fn Stage.new(trip: Trip, leg: Size, aim: Aim, volatilities: [F64], width: Int) -> Stage {
+fn Stage.new(trip: Trip, leg: Size, aim: Aim, yardstick: Yardstick, width: Int) -> Stage {
   on_sale = offers(trip, leg)
   goals = match aim {
     :any_reserve => LightingGoals {}
@@ -51,7 +56,7 @@ fn Stage.new(trip: Trip, leg: Size, aim: Aim, volatilities: [F64], width: Int) -
     has_passed_shop: not on_sale.is_empty(),
     offers: on_sale,
     goals,
-    volatilities,
+    yardstick,
     width,
   }
 }
@@ -172,15 +177,18 @@ fn search(trip: Trip, aim: Aim, width: Int, usual: Draft? = none) -> Draft {
 }
 
 fn needs_own_gas(trip: Trip, id: MealId) -> Bool {
-  meal = trip.legs[id.leg].meals[id.meal]
-  offers(trip, id.leg).all(offer => gas_after(trip.gear, offer.canister, meal) is none)
+  not any_cooks(trip.gear, offers(trip, id.leg), trip.legs[id.leg].meals[id.meal])
+}
+
+fn any_cooks(gear: Gear, choices: [Held], meal: Meal) -> Bool {
+  choices.any(held => gas_after(gear, held.canister, meal) is not none)
 }
 
 fn complete(trip: Trip, take start: Draft, aim: Aim, width: Int) -> Draft {
-  volatilities = coldest_pressures(trip)
+  yardstick = Yardstick.pressure(coldest_pressures(trip))
   var drafts: List<Draft> = [start]
   for leg in 0..trip.legs.size {
-    stage = Stage(trip, leg, aim, volatilities, width)
+    stage = Stage(trip, leg, aim, yardstick, width)
     for edit draft in drafts {
       draft.retire_where(held => stage.is_spent(held))
       draft.cold_floor = 0
@@ -198,10 +206,48 @@ fn complete(trip: Trip, take start: Draft, aim: Aim, width: Int) -> Draft {
 fn ration(trip: Trip, take start: Draft, aim: Aim) -> Draft {
   for index in 0..start.held.size { start.carry(trip, trip.legs.size - 1, index) }
 
-  volatilities = coldest_pressures(trip)
+  by_pressure = share_out(trip, start, aim, :pressure(coldest_pressures(trip)))
+  demands = demands_on_own_gas(trip)
+  if by_pressure.losses() <= least_losses(trip.gear, start, demands) { return by_pressure }
+
+  // That may have kept gas that starts strong and soon fades, and burned the gas that would last.
+  outlook = Outlook(trip.gear, start.held.map(held => held.canister), demands)
+  by_outlook = share_out(trip, start, aim, :outlook(outlook))
+  if by_outlook.losses() < by_pressure.losses() { by_outlook } else { by_pressure }
+}
+
+fn demands_on_own_gas(trip: Trip) -> List<Demand> {
+  var demands = List<Demand>()
+  for leg in 0..trip.legs.size {
+    var wanted = List<Demand>()
+    for i, meal in trip.legs[leg].meals {
+      id = MealId { leg, meal: i }
+      wanted.push(Demand { id, meal, weather: :entered })
+      if trip.has_margin {
+        wanted.push(Demand { id, meal: meal.in_cold_spell(), weather: :cold })
+      }
+    }
+
+    on_sale = offers(trip, leg)
+    demands.append(wanted.filter(demand => not any_cooks(trip.gear, on_sale, demand.meal)))
+  }
+
+  demands
+}
+
+// Counts the meals that are missed or at risk even if her canisters are saved just for them.
+fn least_losses(gear: Gear, start: Draft, demands: [Demand]) -> Losses {
+  own = start.held.map(held => held.value)
+  hopeless = demands.filter(demand => not any_cooks(gear, own, demand.meal))
+  missed = hopeless.count(demand => demand.weather is :entered)
+  lost = Set.of(hopeless.map(demand => demand.id)).size
+  (missed, lost - missed, 0, 0)
+}
+
+fn share_out(trip: Trip, take start: Draft, aim: Aim, yardstick: Yardstick) -> Draft {
   var drafts: List<Draft> = [start]
   for leg in 0..trip.legs.size {
-    shops = Stage(trip, leg, aim, volatilities, beam_width)
+    shops = Stage(trip, leg, aim, yardstick, beam_width)
     stage = Stage { ..shops, offers: [] }
     for i, meal in trip.legs[leg].meals {
       new = shops.try_each_canister([], meal)
@@ -288,7 +334,8 @@ fn Stage.serve(self, drafts: [Draft], meal: Size) -> List<Draft> {
 // Rations a meal that a shop's gas would cook, but at risk. Each draft can take that risk, or use
 // one of her canisters that avoids it, and can still cook the meals that it's booked for.
 fn Stage.protect(self, drafts: [Draft], meal: Size) -> List<Draft> {
-  trials = @try_each_canister(drafts, @trip.legs[@leg].meals[meal])
+  meals = @trip.legs[@leg].meals
+  trials = @try_each_canister(drafts, meals[meal])
   id = MealId { leg: @leg, meal }
   var has_enough = Map<Held, Bool>(), branches = List<Draft>()
   for draft in drafts {
@@ -304,7 +351,7 @@ fn Stage.protect(self, drafts: [Draft], meal: Size) -> List<Draft> {
     branches.push(Draft { ..draft, at_risk: draft.at_risk + 1 })
   }
 
-  @most_promising(branches, [])
+  @most_promising(branches, meals[meal + 1..])
 }
 
 // Returns a branch of the draft for each allowed canister that can cook the meal.
@@ -488,12 +535,19 @@ fn Stage.cover_reserve(self, take drafts: List<Draft>) -> List<Draft> {
 }
 
 // Scores how well the canisters that are carried would do in the cold, so that the search prefers
-// to spend the weakest gas first.
-fn Stage.strength(self, draft: Draft) -> F64 {
+// to spend the weakest gas first. `worths` remembers the outlook's scores, from meal `next` on.
+fn Stage.strength(self, draft: Draft, next: MealId, edit worths: Map<(Size, Int), F64>) -> F64 {
   var strength = 0.0
-  for held in draft.held {
+  for index, held in draft.held {
     if not held.is_carried_on(@leg) { continue }
-    for i, mass in held.canister.gas.by_fuel { strength += to_grams(mass) * @volatilities[i] }
+    gas = held.canister.gas
+    match @yardstick {
+      :pressure(kpa) => for i, mass in gas.by_fuel { strength += to_grams(mass) * kpa[i] }
+      :outlook(outlook) => {
+        left = gas.total()
+        strength += worths.get_or_insert_by((index, left), () => outlook.worth(index, left, next))
+      }
+    }
   }
 
   strength
@@ -523,12 +577,13 @@ fn Stage.most_promising(self, take drafts: List<Draft>, meals_to_come: [Meal]) -
   needed_g = @gas_needed_g(meals_to_come)
   cost_per_gram = @cost_per_gram()
   coldest_goal = (@goals.from_shop + @goals.from_pack).min_by(goal => goal.meal.lit_at_c())
-  var ranking = List<Ranked>()
+  next = MealId { leg: @leg, meal: @trip.legs[@leg].meals.size - meals_to_come.size }
+  var ranking = List<Ranked>(), worths = Map<(Size, Int), F64>()
   for draft in take drafts {
     lacking = coldest_goal.map(goal => @lacks_for(draft, goal)) else 0
     short_g = max(needed_g - to_grams(draft.gas_carried_on(@leg, :cold)), to_grams(lacking))
     gram_days = F64(draft.gram_days) + short_g * cost_per_gram
-    strength = @strength(draft)
+    strength = @strength(draft, next, edit worths)
     ranking.push(Ranked { draft, gram_days, strength })
   }
 
