@@ -2,9 +2,10 @@ import random
 import ./forecast { Forecast, follow }
 import ./pack { Pack, Slot }
 import ./samples {
-  blend, full, large, leg_with, sample_gear, summer, tea, usable, winter, with_margin,
+  blend, example, full, large, leg_with, sample_gear, summer, tea, usable, winter, with_margin,
 }
 import ./trip { Leg }
+import ./trip_file
 
 fn trip_with(packed: List<Size>, reserve_g: Int, legs: List<Leg>) -> Trip {
   Trip {
@@ -97,6 +98,19 @@ test "her winter gas is saved for weeks, if only that would light as the reserve
   trip = trip_with([large], 200, [warm, warm, cold])
   forecast = forecast_for(trip)
   expect forecast.unlit_meals(trip) == 0
+}
+
+test "her other winter gas still cooks, if one canister will do as the reserve" {
+  var trip = trip_file.parse(example())
+  (winter_230, valley_230) = (1, 2)
+  full_winter = Canister { kind: winter_230, gas: trip.gear.kinds[winter_230].full }
+  trip.pack = Pack(List.filled(3, Slot { canister: full_winter, status: :usable }), 20_000_000)
+  frost = List.filled_by(56, i => tea(if i % 2 == 0 { 500.0 } else { 700.0 }, -10.0, 2000))
+  meals = (frost + [tea(500.0, -23.0, 2000)]).map(meal => Meal { ..meal, water_c: 5.0 })
+  trip.legs = [Leg { ..leg_with([valley_230], meals), days: 29 }]
+  (missed, unlit, gram_days) = score(trip, forecast_for(trip))
+  expect (missed, unlit) == (1, 0)
+  expect gram_days / 29 <= 2620
 }
 
 test "a draft is charged early for the gas that its reserve will need in order to light" {
