@@ -44,6 +44,9 @@ pub data Draft {
 
   // The leg has to end with this much cold-spell gas, or a meal that counts as safe burned reserve.
   cold_floor: Int = 0,
+
+  // A ration records what it holds at the end of each leg.
+  leg_ends: Frozen<List<List<Frozen<Held>>>>,
 }
 
 pub fn Held.canister_in(self, weather: Weather) -> read Canister {
@@ -54,6 +57,11 @@ pub fn Held.is_carried_on(self, leg: Size) -> Bool { @next_leg > leg }
 
 // Says whether it may cook a meal that it isn't booked for.
 pub fn Held.is_free_on(self, leg: Size) -> Bool { @booked.is_empty() and leg >= @free_from_leg }
+
+// Says whether a ration needs it on a later leg, for a meal or for the reserve.
+pub fn Held.is_saved_past(self, leg: Size) -> Bool {
+  @free_from_leg > leg or @meals.any(id => id.leg > leg)
+}
 
 // Returns the gram-days that it would add to carry this to the end of `leg`.
 pub fn Held.cost_to_carry(self, trip: Trip, leg: Size) -> Int {
@@ -79,7 +87,7 @@ pub fn offers(trip: Trip, leg: Size) -> List<Held> {
 }
 
 pub fn Draft.new(trip: Trip) -> Draft {
-  var draft = Draft { held: [], retired: Frozen.of([]) }
+  var draft = Draft { held: [], retired: Frozen.of([]), leg_ends: Frozen.of([]) }
   for at, slot in trip.pack.slots {
     if slot.status is not :usable { continue }
     draft.held.push(Frozen.of(Held { canister: slot.canister, source: :packed(at), next_leg: 0 }))
@@ -127,6 +135,14 @@ fn Draft.book(edit self, index: Size, meals: [MealId], free_from_leg: Size) {
     held.booked = meals
     held.free_from_leg = free_from_leg
   })
+}
+
+pub fn Draft.save(edit self, source: Source, free_from_leg: Size) {
+  for edit held in @held {
+    if held.source == source {
+      held.edit_value(saved => saved.free_from_leg = free_from_leg)
+    }
+  }
 }
 
 pub fn Draft.losses(self) -> Losses { (@missed, @at_risk, @unlit, @cold_unlit) }

@@ -258,10 +258,19 @@ fn share_out(trip: Trip, take start: Draft, aim: Aim, yardstick: Yardstick) -> D
       }
     }
 
-    for edit draft in drafts { stage.save_reserve(edit draft) }
+    for edit draft in drafts {
+      stage.count_lost_goals(edit draft)
+      draft.leg_ends.edit_value(ends => ends.push(draft.held))
+    }
   }
 
-  drafts[0]
+  // This goes backward, since what's saved for a later leg is also there for the earlier ones.
+  var best = drafts[0]
+  for leg in reverse 0..trip.legs.size {
+    Stage(trip, leg, aim, yardstick, beam_width).save_reserve(edit best)
+  }
+
+  best
 }
 
 // Returns each fuel's vapor pressure at the hike's coldest meal.
@@ -477,13 +486,23 @@ fn Stage.count_lost_goals(self, edit draft: Draft) {
   }
 }
 
-// Ends a leg of the ration, by saving each canister that helps to meet one of its goals.
-fn Stage.save_reserve(self, edit draft: Draft) {
-  @count_lost_goals(edit draft)
-  met = @goals.from_pack.filter(goal => @holds_reserve_for(draft, goal))
-  for edit held in draft.held {
-    if met.any(goal => @lights_for(held.value, goal)) {
-      held.edit_value(saved => saved.free_from_leg = @leg + 1)
+// Saves just enough of her canisters for the goals that a finished ration meets on this leg. The
+// rest stay free to cook, or she'd leave them behind and buy weaker gas in their place.
+fn Stage.save_reserve(self, edit rationed: Draft) {
+  var saved = Draft { ..rationed, held: rationed.leg_ends[@leg] }
+  met = @goals.from_pack.filter(goal => @holds_reserve_for(saved, goal))
+
+  // It's best to free those that aren't booked, and of those the ones with the most gas.
+  in_order = rationed.held
+    .filter(held => not held.is_saved_past(@leg))
+    .sorted_by(held => (not held.meals.is_empty(), -held.canister.gas.total()))
+  for held in in_order {
+    var rest = saved
+    rest.held.retain(other => other.source != held.source)
+    if met.all(goal => @holds_reserve_for(rest, goal)) {
+      saved = rest
+    } else {
+      rationed.save(held.source, @leg + 1)
     }
   }
 }

@@ -113,6 +113,21 @@ test "her other winter gas still cooks, if one canister will do as the reserve" 
   expect gram_days / 29 <= 2620
 }
 
+test "a ration saves no more for the reserve than it takes" {
+  (reserve_g, saved) = each((20, [0, 1, 0]), (150, [0, 0, 1]), (300, [0, 1, 1]), (500, [1, 1, 1]))
+  trip = trip_with([large, winter, large], reserve_g, [leg_with([summer], [tea(20_000.0, -5.0)])])
+  expect ration(trip, Draft(trip), :reserve_that_lights).held.map(held => held.free_from_leg)
+    == saved
+}
+
+test "what's saved for a later leg also serves as an earlier one's reserve" {
+  // Only winter gas lights on the second leg, but a large canister would do for the first.
+  legs = [-5.0, -20.0].map(air_c => leg_with([summer], [tea(20_000.0, air_c)]))
+  trip = trip_with([large, winter], 20, legs)
+  expect ration(trip, Draft(trip), :reserve_that_lights).held.map(held => held.free_from_leg)
+    == [0, 2]
+}
+
 test "a draft is charged early for the gas that its reserve will need in order to light" {
   trip = trip_with([], 50, [leg_with([winter, summer], [tea(500.0, 25.0), tea(500.0, -5.0)])])
   draft = search(trip, :reserve_that_lights, 1)
