@@ -173,6 +173,14 @@ pub fn Draft.carry(edit self, trip: Trip, leg: Size, index: Size) {
   @held[index].edit_value(held => held.next_leg = leg + 1)
 }
 
+// Carries each canister that's booked, or saved for a later leg. She'll have it with her anyway, so
+// it counts toward this leg's reserve.
+pub fn Draft.carry_saved(edit self, trip: Trip, leg: Size) {
+  for index in 0..@held.size {
+    if not @held[index].is_free_on(leg + 1) { @carry(trip, leg, index) }
+  }
+}
+
 // Returns the new canister's index.
 pub fn Draft.buy(edit self, offer: Held) -> Size {
   @purchases += 1

@@ -163,7 +163,11 @@ fn rank(trip: Trip, draft: Draft) -> (Losses, Int, Int) {
 // for those meals. If the trip has a margin, `usual` is its draft with none.
 fn search(trip: Trip, aim: Aim, width: Int, usual: Draft? = none) -> Draft {
   lightest = complete(trip, Draft(trip), aim, width)
-  if lightest.losses() == (0, 0, 0, 0) { return lightest }
+
+  // It only learns late what she has to carry for a goal, so booking can save weight there too.
+  has_pack_goal = aim is :reserve_that_lights
+    and any leg in 0..trip.legs.size { not lighting_goals(trip, leg).from_pack.is_empty() }
+  if lightest.losses() == (0, 0, 0, 0) and not has_pack_goal { return lightest }
   var rationed = ration(trip, Draft(trip), aim)
 
   // Meals at risk can use them up too, so those that nothing else can cook may have to go first.
@@ -172,8 +176,9 @@ fn search(trip: Trip, aim: Aim, width: Int, usual: Draft? = none) -> Draft {
     rationed = ration(trip, start, aim)
   }
 
-  if lightest.losses() <= rationed.losses() { return lightest }
-  complete(trip, Draft.booked_as(trip, rationed), aim, width)
+  if lightest.losses() <= rationed.losses() and not has_pack_goal { return lightest }
+  booked = complete(trip, Draft.booked_as(trip, rationed), aim, width)
+  if rank(trip, booked) < rank(trip, lightest) { booked } else { lightest }
 }
 
 fn needs_own_gas(trip: Trip, id: MealId) -> Bool {
@@ -191,6 +196,7 @@ fn complete(trip: Trip, take start: Draft, aim: Aim, width: Int) -> Draft {
     stage = Stage(trip, leg, aim, yardstick, width)
     for edit draft in drafts {
       draft.retire_where(held => stage.is_spent(held))
+      draft.carry_saved(trip, leg)
       draft.cold_floor = 0
     }
 
