@@ -41,6 +41,7 @@ test "each of the owner's hikes gets the report that was asked for" with scenari
     ("short-reserve", 1),
     ("cold-reserve", 0),
     ("warm-reserve", 0),
+    ("spare-unlit", 0),
   )
   with_tool(() => {
     expect run_on(hike_file("{name}.json"))
@@ -56,6 +57,7 @@ test "so does each of the owner's hikes with a margin" with scenarios {
     ("spell-replaces-pack", "--colder 6", 0),
     ("spell-unlit-reserve", "", 0),
     ("spell-daily-margins", "--colder 7", 1),
+    ("spell-spares-unlit", "--colder 5", 1),
   )
   with_tool(() => {
     expect run_on(hike_file("{name}.json"), options)
@@ -140,6 +142,7 @@ test "--steps has none of the plan's warnings" with scenarios {
     ("hot-start", "overheats"),
     ("nothing-on-sale-cooks", "A new"),
     ("unlit-reserve", "reserve"),
+    ("spare-unlit", "wouldn't light"),
   )
   with_tool(() => {
     result = run_on(hike_file("{name}.json"), "--steps 1")
