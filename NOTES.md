@@ -18,6 +18,7 @@
 12. If I warm that canister to the temperature that I'm given, its pressure lasts until the water is ready, and it never goes above 50 °C.
 13. Being told how to cook a missed meal never changes my plan.
 14. I don't miss cold meals because my better gas went on warm ones that my weaker gas could have cooked.
+15. If a spare wouldn't light for some meal of a leg, I'm told so.
 
 ## Other rules
 The owner has settled these:
@@ -27,11 +28,12 @@ The owner has settled these:
 - A canister rewarms between meals, so pots that are heated back to back are entered as one meal.
 - The last gram in a canister counts.
 - The reserve lights for a meal, cooked or not, if the canisters that would light there hold `reserve_g` between them. They're taken as they are at the end of the leg, without any spare, at the meal's altitude and its `canister_c` or else its air. A reserve of 0 always lights.
-- A leg's report ends by naming the first meal for which the reserve wouldn't light. A pack that's short of the reserve only gets the line that says so.
+- A leg's report ends by naming the first meal for which the reserve wouldn't light. A pack that's short of the reserve gets the line that says so instead.
+- Each spare, in order of number, gets a line that names the leg's first meal, cooked or not, for which it wouldn't light, at the meal's altitude and its `canister_c` or else its air. Only if there's none is it judged in the cold spell. These lines follow what's left at the end, and come before any other warning about the reserve. They change no other line, nor the plan or the exit code.
 - Plans go by the most meals cooked, then the fewest at risk, then the fewest for which the reserve wouldn't light, then the fewest for which it wouldn't light in the cold spell, then weight, then canisters bought. Whether a meal may be cooked depends on the reserve's grams alone.
 - A cooked meal whose canister is ever above 50 °C, its start included and before rounding, gets a warning with its highest temperature. That changes neither the plan nor the exit code.
 - A missed meal says what a full canister would do, for each kind that's been on sale by that day, in the order of `canisters`.
-- `--steps` has no lines about the reserve lighting, overheating, new canisters or warming.
+- `--steps` has no lines about the reserve or a spare lighting, overheating, new canisters or warming.
 - A day's margin is its `colder_c`, or else `--colder`, or else 0. Both are whole numbers from 0 to 30. A meal that would be refused if its air were that much colder is bad input. If no day has a margin above 0, there's no cold spell.
 - The cold spell follows the same plan, with each meal's air lower by its margin. She buys, leaves and uses the same canisters, each of which keeps its own cold-spell gas, and doesn't try a meal that the plan misses. `water_c` and any `canister_c` stay as entered.
 - A cooked meal is at risk if its canister can't cook it in the cold spell, or could only by burning reserve. That canister's cold-spell gas then burns in the entered air, until the water is ready or the burn fails, whatever that leaves of the reserve.

@@ -149,18 +149,43 @@ class Reader:
         self.read_end(days[-1], Counter(int(burn["number"]) for burn in burns if burn))
         slack_g = rounding_g * len(self.usable())
         self.check(self.usable_g() >= floor_g - slack_g, "the reserve is kept")
+        has_amount = self.take_if(f"Of that, {reserve_g:.1f} g is the reserve")
+        self.read_spares(meals)
         if short := self.take_if(r"The pack is (\S+) g short of the reserve"):
             self.seen["short"] += 1
             error_g = abs(self.usable_g() + float(short[1]) - reserve_g)
             self.check(error_g <= slack_g + rounding_g, "the shortfall leaves out a spare")
-        elif reserve_g > 0:
-            self.take(f"Of that, {reserve_g:.1f} g is the reserve")
+            self.check(not has_amount, "a reserve that's short isn't said to be there")
+        elif reserve_g == 0:
+            self.check(not has_amount, "a reserve of 0 gets no line")
+        else:
+            self.check(has_amount, "the reserve's amount is given")
             self.check(self.usable_g() >= reserve_g - slack_g, "a shortfall is reported")
             if self.read_unlit("The", meals):
                 self.seen["wouldn't light"] += 1
             elif self.has_margin:
                 with self.cold_spell():
                     self.read_cold_reserve([colder(meal) for meal in meals])
+
+    def read_spares(self, meals):
+        for number, each in self.pack.items():
+            if not each.is_reserve:
+                continue
+            if self.read_spare("Reserve", number, meals):
+                self.seen["unlit spare"] += 1
+            elif self.read_spare("In a cold spell, reserve", number, map(colder, meals)):
+                self.seen["cold: unlit spare"] += 1
+
+    def read_spare(self, opening, number, meals):
+        """Returns whether there's a warning."""
+        blend = self.pack[number].blend
+        start = f"{opening} {self.label(number)} wouldn't light for"
+        for meal in meals:
+            if self.take_if(f"{start} day {meal['number']}, {meal['name']}"):
+                self.check(not self.lights(blend, meal, model_kpa), f"spare #{number} would light")
+                return True
+            self.check(self.lights(blend, meal, -model_kpa), f"no word of spare #{number} for {meal}")
+        return False
 
     def read_unlit(self, opening, meals):
         """Returns whether there's a warning."""

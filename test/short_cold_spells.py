@@ -29,4 +29,5 @@ for seed in range(int(sys.argv[1]) if len(sys.argv) > 1 else 200):
         sys.exit(f"seed {seed}: {error}")
 
 reasons = ["too little pressure", "loses pressure", "some of the reserve"]
-assert all(seen[f"cold: {key}"] > 0 for key in reasons + ["short", "wouldn't light"]), seen
+warnings = ["short", "wouldn't light", "unlit spare"]
+assert all(seen[f"cold: {key}"] > 0 for key in reasons + warnings), seen
