@@ -35,6 +35,11 @@ Your reserve lights for a meal if the canisters that would light there, as they 
 
       The reserve wouldn't light for day 3, breakfast
 
+Before that, each spare that wouldn't light gets a line of its own, with the first such meal, cooked or not. Only a spare that lights for them all is judged in the cold spell:
+
+      In a cold spell, reserve #2 winter-110 wouldn't light for day 2, breakfast
+      Reserve #3 valley-230 wouldn't light for day 2, breakfast
+
 If a meal takes its canister above 50 °C, or starts with it that hot, the meal still counts as cooked, but you're warned:
 
       Day 1, dinner, overheats #1 winter-110, to 59 °C
@@ -51,12 +56,12 @@ A cooked meal is at risk if its canister can't cook it in the cold spell, or cou
         #1 valley-230 loses pressure at -6 °C after 4:39, with 52% of the heat delivered
         #2 winter-110 has the water ready after 5:08
 
-Each canister keeps its own cold-spell gas. The cold may not come, so for a meal at risk, that gas burns in the entered air instead. A leg with no other warning about the reserve may end with one of these:
+Each canister keeps its own cold-spell gas. The cold may not come, so for a meal at risk, that gas burns in the entered air instead. A leg with no other warning about `reserve_g` may end with one of these:
 
       In a cold spell, the reserve wouldn't light for day 1, dinner
       In a cold spell, the pack is 0.3 g short of the reserve
 
-All the other lines, including warnings of heat, and `--steps`, show the plan in the entered weather.
+Apart from a spare's warning, all the other lines, including warnings of heat, and `--steps`, show the plan in the entered weather.
 
 ## The trip file
 
@@ -101,6 +106,7 @@ These are proved of the cold spell that the report is given:
 These are proved of the checks that the report makes:
 - At the altitude shown, a canister lights at its "lights down to" temperature, and has no flame one degree lower.
 - A reserve only passes if it lights for every meal that it's checked against. Otherwise the check gives the shortfall, or if there's none, the first meal for which it wouldn't light.
+- A spare only passes if it lights for every meal that it's checked against, in the cold spell too. Otherwise the check gives the first meal for which it wouldn't light, or if there's none, the first in the cold spell.
 - A burn is flagged just when its canister is above 50 °C at the start or after some step, and the figure is its highest temperature.
 
 To light only means that a burn would begin with a flame. A canister or a reserve that lights may still lose pressure before the water is ready.
@@ -120,7 +126,7 @@ The proofs begin with the trip as it was read, and end before the report is put 
 These are only tested:
 - The physics: pressure, each fuel's share of the vapor, the heat that's needed, time, cooling, losing the most volatile fuel first, and the blend of a part-used canister. The tests use handbook values, answers worked by hand and two other models.
 - The search: that it buys enough for the meals, to take them out of risk and for a reserve that lights, that it saves your own gas for the meals and the reserve that need it, that the forecast does what it planned, and that on small trips it does as well as trying every plan.
-- Reading the file, printing the report, and the exit code. That includes running those checks on every leg and cooked meal, printing their warnings, saying what a new canister would do, printing the warming that was found, and under a meal at risk, where the risk begins and what each canister would do. The scripts in test/ check the printed plans of two six-month hikes, three of six weeks or more and 300 short ones, most of them with a margin too, against the rules, and against a model that reads the file for itself. Another runs six months in which every meal is missed.
+- Reading the file, printing the report, and the exit code. That includes running those checks on every leg, spare and cooked meal, printing their warnings, saying what a new canister would do, printing the warming that was found, and under a meal at risk, where the risk begins and what each canister would do. The scripts in test/ check the printed plans of two six-month hikes, three of six weeks or more and 300 short ones, most of them with a margin too, against the rules, and against a model that reads the file for itself. Another runs six months in which every meal is missed.
 - That a trip with extreme numbers is refused or forecast, with no crash.
 
 The file's ranges and names, and that its vapor pressure data reaches each meal's starting temperature, in the cold spell too, are checked on each run.

@@ -7,7 +7,7 @@ import ./forecast { Forecast, LegForecast }
 import ./gas { Gas, to_grams }
 import ./meal { Meal }
 import ./pack { Attempt, Outcome, Pack }
-import ./reserve { reserve_state }
+import ./reserve { reserve_state, spare_state }
 import ./trip { Leg, Trip }
 import ./warming { find_warmings }
 
@@ -272,14 +272,32 @@ fn describe_reserve(gear: Gear, leg: Leg, pack: Pack, cold: ColdLeg?) -> Text {
     ""
   }
 
+  spares = describe_spares(gear, leg, pack)
   match reserve_state(gear, pack, leg.meals) {
-    :lights => amount + describe_cold_reserve(gear, leg, cold)
+    :lights => amount + spares + describe_cold_reserve(gear, leg, cold)
     :unlit_for(first) => {
       meal = leg.meals[first]
-      amount + "  The reserve wouldn't light for day {meal.day}, {meal.name}\n"
+      amount + spares + "  The reserve wouldn't light for day {meal.day}, {meal.name}\n"
     }
-    :short_by(micrograms) => "  The pack is {grams(micrograms)} short of the reserve\n"
+    :short_by(micrograms) => spares + "  The pack is {grams(micrograms)} short of the reserve\n"
   }
+}
+
+fn describe_spares(gear: Gear, leg: Leg, pack: Pack) -> Text {
+  var text = ""
+  for i, slot in pack.slots {
+    if slot.status is not :reserve { continue }
+    (opening, first) = match spare_state(gear, slot.canister, leg.meals) {
+      :lights => continue
+      :unlit_for(at) => ("Reserve", at)
+      :cold_unlit_for(at) => ("In a cold spell, reserve", at)
+    }
+
+    meal = leg.meals[first]
+    text += "  {opening} {label(gear, pack, i)} wouldn't light for day {meal.day}, {meal.name}\n"
+  }
+
+  text
 }
 
 fn describe_cold_reserve(gear: Gear, leg: Leg, spell: ColdLeg?) -> Text {

@@ -1,5 +1,6 @@
-// Judges whether the reserve that's left at the end of a leg would give her a flame.
+// Judges whether the reserve that's left at the end of a leg, and each spare, would give a flame.
 import ./burn { Gear }
+import ./canister { Canister }
 import ./meal { Meal }
 import ./pack { Pack }
 
@@ -50,6 +51,34 @@ pub fn reserve_state(gear: Gear, pack: Pack, meals: [Meal]) -> ReserveState {
   if pack.usable_gas() < pack.reserve { return :short_by(pack.reserve - pack.usable_gas()) }
   for i, meal in meals {
     if not reserve_lights(gear, pack, meal) { return :unlit_for(i) }
+  }
+
+  :lights
+}
+
+// Each of the warnings holds a position in the leg's meals.
+pub type SpareState = lights | unlit_for(Size) | cold_unlit_for(Size)
+
+// A spare is never lit, so it has the same gas in the cold spell.
+pub fn spare_state(gear: Gear, spare: Canister, meals: [Meal]) -> SpareState {
+  // She's never left counting on a spare that gives no flame, and the entered weather comes first.
+  claim (result is :unlit_for(_)) == any meal in meals { not gear.lights_for(spare, meal) }
+  claim match result {
+    :lights => every meal in meals { gear.lights_for(spare, meal.with_cold_air()) }
+    :unlit_for(first) => first < meals.size
+      and not gear.lights_for(spare, meals[first])
+      and every meal in meals[..first] { gear.lights_for(spare, meal) }
+    :cold_unlit_for(first) => first < meals.size
+      and not gear.lights_for(spare, meals[first].with_cold_air())
+      and every meal in meals[..first] { gear.lights_for(spare, meal.with_cold_air()) }
+  }
+
+  for i, meal in meals {
+    if not gear.lights_for(spare, meal) { return :unlit_for(i) }
+  }
+
+  for i, meal in meals {
+    if not gear.lights_for(spare, meal.in_cold_spell()) { return :cold_unlit_for(i) }
   }
 
   :lights

@@ -1,5 +1,5 @@
 import ./pack { Slot, Status }
-import ./samples { sample_gear, summer, tea, usable, winter }
+import ./samples { blend, full, sample_gear, summer, tea, usable, winter }
 
 test "canisters that light hold the reserve between them, to the microgram" {
   (reserve, state) = each(
@@ -30,4 +30,21 @@ test "it goes by the meal's altitude and the canister's exact temperature, and n
 test "a reserve of 0 lights even with no canister, and any reserve does on a leg with no meals" {
   expect reserve_state(sample_gear, Pack([], 0), [tea(500.0, -45.0)]) == :lights
   expect reserve_state(sample_gear, Pack([usable(summer)], 1), []) == :lights
+}
+
+test "a spare is only judged in the cold spell if it lights for every meal as entered" {
+  // Summer gas lights down to 4 °C.
+  chilly = Meal { ..tea(500.0, 6.0), colder_c: 5 }
+  (last, state) = each(
+    (tea(500.0, 0.0), SpareState.unlit_for(2)),
+    (Meal { ..tea(500.0, 0.0), canister_c: 10.0 }, SpareState.cold_unlit_for(1)),
+  )
+  expect spare_state(sample_gear, full(summer), [tea(500.0, 6.0), chilly, last]) == state
+  expect spare_state(sample_gear, full(winter), [tea(500.0, 6.0), chilly, last]) == :lights
+}
+
+test "an empty spare lights for no meal, and a leg with no meals gets no warning" {
+  empty = Canister { kind: winter, gas: blend(0.0, 0.0) }
+  expect spare_state(sample_gear, empty, [tea(500.0, 30.0)]) == :unlit_for(0)
+  expect spare_state(sample_gear, empty, []) == :lights
 }
