@@ -75,6 +75,8 @@ test "so does each of the owner's hikes about warming a canister" with scenarios
     ("warming-between-meals", "--colder 3"),
     ("warming-overheats", ""),
     ("warming-cooler-canister", ""),
+    ("warming-left-behind", ""),
+    ("warming-pack-first", ""),
   )
   with_tool(() => {
     expect run_on(hike_file("{name}.json"), options)
