@@ -1,7 +1,7 @@
 # Notes
 
 ## Open questions about the spec
-- The ticket on warming says to try "each canister in her pack", and doesn't mention the reserve. Rule 2 is taken to outrank it, so she's never told to warm a spare, or to cook a meal that would burn some of `reserve_g`. Should she be told what warming the reserve would do, for an emergency?
+There are none.
 
 ## Rules that must always hold
 1. If I'm told that a meal gets cooked, the pressure lasts until its water is ready.
@@ -42,6 +42,8 @@ The owner has settled these:
 - The exit code is 4 if every meal is cooked but some are at risk.
 - The cold spell brings no purchase on a leg with no meals, even if its pack is short of the reserve there, and no warnings of heat of its own.
 - A missed meal's last line names the lowest whole `canister_c` at which a canister would cook it, and on a tie, the canister with the lowest number. That's above the temperature that it starts at now, and at most 35 °C. Each canister has the gas that the plan leaves it at that meal, and the air, water and snow are as entered, whatever the margin. If nothing works, there's no line.
+- Only if no canister in her pack can be warmed to cook a missed meal are those that she's told to leave at that leg's own stop tried, each as though she'd kept it, with the gas that it was left with, and by the same rules. The line then tells her to keep it, and the plan stays as it is.
+- She's never told to warm a spare, or to burn any of her reserve.
 - A warming whose burn would ever be above 50 °C doesn't work, so the line names the lowest that does, on any canister.
 - A temperature beyond the vapor pressure data doesn't work for warming, and isn't bad input.
 

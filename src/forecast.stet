@@ -18,6 +18,24 @@ pub data Forecast { legs: List<LegForecast> }
 
 pub fn LegForecast.bought(self) -> [Slot] { @start.slots[@arrival.slots.size..] }
 
+// Returns a pack in which just the canisters that she leaves at this leg's stop are usable. It has
+// no reserve, since that stays in the pack that she carries.
+pub fn LegForecast.left_at_stop(self) -> Pack {
+  claim result.reserve == 0 and result.slots.size == @arrival.slots.size
+  claim every i, slot in result.slots {
+    slot.canister == @arrival.slots[i].canister
+      and (slot.status is :usable)
+        == (@arrival.slots[i].status is :usable and @start.slots.get(i)?.status == :left_behind)
+  }
+
+  slots = List.filled_by(@arrival.slots.size, i => {
+    is_left = @arrival.slots[i].status is :usable and @start.slots[i].status is :left_behind
+    Slot { ..@arrival.slots[i], status: if is_left { :usable } else { :left_behind } }
+  })
+
+  Pack(slots, 0)
+}
+
 pub fn Forecast.missed_meals(self) -> Int {
   @legs.sum(leg => leg.outcomes.count(outcome => outcome is :missed(_)))
 }

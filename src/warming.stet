@@ -42,6 +42,13 @@ spec fn is_least(found: Warming?, gear: Gear, pack: Pack, meal: Meal) -> Bool {
   }
 }
 
+// Says that `found` is the least warming in her pack, or only if none works there, the least among
+// the canisters that she `left`.
+spec fn is_advice(found: Warming?, gear: Gear, pack: Pack, left: Pack, meal: Meal) -> Bool {
+  (found is not none and is_least(found, gear, pack, meal))
+    or (is_least(none, gear, pack, meal) and is_least(found, gear, left, meal))
+}
+
 // A canister that can cook a meal isn't her spare, no burn of it dies or is ever above 50 °C, and
 // the whole reserve is still there once the water is ready. So that's what she gets by warming one
 // as she's told.
@@ -163,7 +170,8 @@ pub fn find_warmings(gear: Gear, leg: Leg, forecast: LegForecast) -> List<Warmin
   claim result.size == leg.meals.size
   claim every i, found in result {
     if forecast.outcomes[i] is :missed(_) {
-      is_least(found, gear, forecast.start.after_meals(forecast.outcomes[..i]), leg.meals[i])
+      pack = forecast.start.after_meals(forecast.outcomes[..i])
+      is_advice(found, gear, pack, forecast.left_at_stop(), leg.meals[i])
     } else {
       found is none
     }

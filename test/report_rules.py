@@ -62,6 +62,7 @@ class Reader:
         self.kinds = {kind["name"]: kind for kind in trip["canisters"]}
         self.model = Model(trip)
         self.pack = {}
+        self.left = {}  # These were left at this leg's own stop.
         self.last_number = 0
         self.seen = Counter()
         self.sold = set()
@@ -214,7 +215,11 @@ class Reader:
 
     def cooks(self, canister, meal, margin_kpa):
         burn = self.model_burn(canister, meal, margin_kpa)
-        left_g = self.spare_g() - sum(canister.blend) + sum(burn.blend)
+        left_g = self.spare_g() + sum(burn.blend)
+
+        # A canister that she left is tried as though she'd kept it, on top of what's in her pack.
+        if not any(canister is each for each in self.left.values()):
+            left_g -= sum(canister.blend)
         return burn.heat_share > 0.999 and left_g >= (model_g if margin_kpa > 0 else -model_g)
 
     def follow_cold_burn(self, meal, canister):
@@ -271,12 +276,13 @@ class Reader:
 
     def read_start(self, stop):
         carry = self.take(r"Carry (\d+) canisters?, weighing (\S+) g")
+        self.left = {}
         for number, canister in list(self.pack.items()):
             actions = "reserve" if canister.is_reserve else "keep|leave" if stop else "keep"
             action = self.take(f"({actions}) +{self.label(number)} +{canister.grams:.1f} g.*")[1]
             self.seen[action] += 1
             if action == "leave":
-                del self.pack[number]
+                self.left[number] = self.pack.pop(number)
 
         while row := self.take_if(rf"buy +#{self.last_number + 1} (\S+) +(\S+) g.*"):
             self.seen["buy"] += 1
@@ -369,19 +375,27 @@ class Reader:
                 celsius -= 1
             return False
 
-        row = self.take_if(r"To cook it, warm #(\d+) (\S+) to (\S+) °C")
-        self.seen["warm" if row else "can't warm"] += 1
-        if not row:
-            for number, each in self.usable().items():
+        def check_none_works(canisters):
+            for number, each in canisters.items():
                 self.check(not works_by(each, 35), f"warming #{number} would cook it")
+
+        choices, advice = self.usable(), "warm"
+        row = self.take_if(r"To cook it, warm #(\d+) (\S+) to (\S+) °C")
+        if not row:
+            check_none_works(choices)
+            choices, advice = self.left, "keep and warm"
+            row = self.take_if(r"To cook it, keep #(\d+) (\S+) and warm it to (\S+) °C")
+        self.seen[advice if row else "can't warm"] += 1
+        if not row:
+            check_none_works(choices)
             return
 
         chosen, celsius = int(row[1]), int(row[3])
-        canister = self.usable().get(chosen)
+        canister = choices.get(chosen)
         self.check(canister and canister.kind["name"] == row[2], "she may light that canister")
         self.check(cooks_at(canister, celsius, -model_kpa), "warming it cooks the meal")
         self.check(hottest_c(canister, celsius) <= 50 + model_c, "and never takes it above 50 °C")
-        for number, each in self.usable().items():
+        for number, each in choices.items():
             rival_c = celsius if number < chosen else celsius - 1
             self.check(not works_by(each, rival_c), f"#{number} cooks at {rival_c} °C or less")
 

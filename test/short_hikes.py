@@ -20,5 +20,5 @@ for seed in range(int(sys.argv[1]) if len(sys.argv) > 1 else 200):
 actions = ["buy", "keep", "leave", "reserve", "short", "cooked", "There's no canister to use"]
 reasons = ["too little pressure", "loses pressure", "is empty", "runs out", "some of the reserve"]
 warnings = ["overheats", "A new", "wouldn't light", "unlit spare"]
-warmings = ["warm", "can't warm", "too hot to warm"]
+warmings = ["warm", "keep and warm", "can't warm", "too hot to warm"]
 assert all(seen[key] > 0 for key in actions + reasons + warnings + warmings), seen
