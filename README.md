@@ -27,6 +27,10 @@ The plan begins:
 
 A missed meal's last line gives the lowest whole temperature, up to the 35 °C or so that your body can give, at which a canister in your pack would cook it without burning the reserve or ever going above 50 °C. If there's none, there's no line. The meal still counts as missed. **The line takes no account of later meals, so enter that temperature as the meal's `canister_c` and run again.**
 
+If nothing in your pack can be warmed to cook it, the canisters that you're told to leave at that leg's own stop are tried too, by the same rules. The plan stays as it is:
+
+        To cook it, keep #1 winter-230 and warm it to -19 °C
+
 Once you've passed a shop, a missed meal also says what a full canister would do, for each kind that's been on sale:
 
         A new winter-110 loses pressure at -24 °C after 6:18, with 17% of the heat delivered
@@ -113,7 +117,8 @@ To light only means that a burn would begin with a flame. A canister or a reserv
 
 These are proved of the warming that's found for a missed meal:
 - From that temperature, with the gas that the plan leaves it at that meal, the canister's pressure lasts until the water is ready, and it's never above 50 °C. It isn't a spare, and the whole reserve is left.
-- It's the lowest whole temperature that works for any canister that you may light, and on a tie, the canister with the lowest number. If none is found, none works. This only counts temperatures that are above the canister's present one, at most 35 °C, and within every fuel's data.
+- It's the lowest whole temperature that works for any canister that you may light, and on a tie, the canister with the lowest number. This only counts temperatures that are above the canister's present one, at most 35 °C, and within every fuel's data.
+- Only if none works in your pack, it's chosen in the same way among the canisters that you leave at that leg's stop, each with the gas that it was left with. Such a burn takes nothing from the pack that holds your reserve. If none is found, none works in either place.
 
 That's for the plan as it stands. Entering the temperature makes a new plan, which may use the canister earlier and still miss the meal. Looking for a warming never changes the plan, since the compiler checks that only the report does it.
 

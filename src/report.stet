@@ -181,7 +181,11 @@ fn describe_misses(gear: Gear, leg: Leg, forecast: LegForecast, kinds_sold: [Siz
 
     if warmings[i] is some(warming) {
       canister = label(gear, forecast.start, warming.slot)
-      text += "    To cook it, warm {canister} to {warming.celsius} °C\n"
+      text += if forecast.start.slots[warming.slot].status is :left_behind {
+        "    To cook it, keep {canister} and warm it to {warming.celsius} °C\n"
+      } else {
+        "    To cook it, warm {canister} to {warming.celsius} °C\n"
+      }
     }
   }
 

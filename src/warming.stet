@@ -147,6 +147,12 @@ fn least_warming(gear: Gear, pack: Pack, meal: Meal) -> Warming? {
   none
 }
 
+fn advise(gear: Gear, pack: Pack, left: Pack, meal: Meal) -> Warming? {
+  claim is_advice(result, gear, pack, left, meal)
+
+  least_warming(gear, pack, meal) else least_warming(gear, left, meal)
+}
+
 // Returns the pack as it is before each meal.
 fn packs_before_meals(gear: Gear, leg: Leg, forecast: LegForecast) -> List<Pack> {
   proved require forecast.follows_rules(gear, leg)
@@ -178,9 +184,10 @@ pub fn find_warmings(gear: Gear, leg: Leg, forecast: LegForecast) -> List<Warmin
   }
 
   packs = packs_before_meals(gear, leg, forecast)
+  left = forecast.left_at_stop()
   parallel.filled_by(leg.meals.size, i => {
     if forecast.outcomes[i] is :missed(_) {
-      least_warming(gear, packs[i], leg.meals[i])
+      advise(gear, packs[i], left, leg.meals[i])
     } else {
       none
     }

@@ -6,12 +6,16 @@ import ./trip { Trip }
 
 const frosty_tea = tea(500.0, -10.0)
 
+const stronger = Slot {
+  canister: Canister { kind: winter, gas: blend(3.0, 97.0) },
+  status: :usable,
+}
+
 fn warming_for(slots: List<Slot>, reserve: Int = 0) -> Warming? {
   least_warming(sample_gear, Pack(slots, reserve), frosty_tea)
 }
 
 test "the lowest temperature wins, and then the lowest number" {
-  stronger = Slot { canister: Canister { kind: winter, gas: blend(3.0, 97.0) }, status: :usable }
   expect warming_for([usable(summer), stronger, stronger])?.slot == 1
 }
 
@@ -59,4 +63,22 @@ test "each missed meal goes by the gas that's left at that meal" {
   used = least_warming(sample_gear, forecast.end, frosty_tea)
   expect full != used
   expect find_warmings(sample_gear, leg, forecast) == [full, full, none, used]
+}
+
+// Returns each leg's warming for one frosty meal, if she leaves these slots at the first stop.
+fn warmings_after_leaving(slots: List<Slot>, leave: List<Size>, reserve: Int) -> List<Warming?> {
+  legs = List.filled(2, leg_with([], [frosty_tea]))
+  trip = Trip { gear: sample_gear, pack: Pack(slots, reserve), legs }
+  plans = [LegPlan { leave, suggestions: [none] }, LegPlan { suggestions: [none] }]
+  follow(trip, plans).legs.map(forecast => find_warmings(sample_gear, legs[0], forecast)[0])
+}
+
+test "a canister that she leaves is only tried on the leg from that stop" {
+  expect warmings_after_leaving([usable(summer), stronger, stronger], [0, 1, 2], 0)
+    == [warming_for([usable(summer), stronger]), none]
+}
+
+test "her pack comes first, unless it would have to burn the reserve" {
+  (reserve, slot) = each((0, 0), (100_000_000, 1))
+  expect warmings_after_leaving([usable(summer), stronger], [1], reserve)[0]?.slot == slot
 }
