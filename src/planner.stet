@@ -164,10 +164,9 @@ fn rank(trip: Trip, draft: Draft) -> (Losses, Int, Int) {
 fn search(trip: Trip, aim: Aim, width: Int, usual: Draft? = none) -> Draft {
   lightest = complete(trip, Draft(trip), aim, width)
 
-  // It only learns late what she has to carry for a goal, so booking can save weight there too.
-  has_pack_goal = aim is :reserve_that_lights
-    and any leg in 0..trip.legs.size { not lighting_goals(trip, leg).from_pack.is_empty() }
-  if lightest.losses() == (0, 0, 0, 0) and not has_pack_goal { return lightest }
+  // It only learns late what she has to carry for a goal, and may have bought gas in the meantime.
+  may_be_heavy = aim is :reserve_that_lights and reserve_needs_own_gas(trip)
+  if lightest.losses() == (0, 0, 0, 0) and not may_be_heavy { return lightest }
   var rationed = ration(trip, Draft(trip), aim)
 
   // Meals at risk can use them up too, so those that nothing else can cook may have to go first.
@@ -176,13 +175,20 @@ fn search(trip: Trip, aim: Aim, width: Int, usual: Draft? = none) -> Draft {
     rationed = ration(trip, start, aim)
   }
 
-  if lightest.losses() <= rationed.losses() and not has_pack_goal { return lightest }
+  if lightest.losses() <= rationed.losses() and not may_be_heavy { return lightest }
   booked = complete(trip, Draft.booked_as(trip, rationed), aim, width)
   if rank(trip, booked) < rank(trip, lightest) { booked } else { lightest }
 }
 
 fn needs_own_gas(trip: Trip, id: MealId) -> Bool {
   not any_cooks(trip.gear, offers(trip, id.leg), trip.legs[id.leg].meals[id.meal])
+}
+
+// Says whether she can buy gas by some leg, but only her own would meet one of its goals.
+fn reserve_needs_own_gas(trip: Trip) -> Bool {
+  any leg in 0..trip.legs.size {
+    not offers(trip, leg).is_empty() and not lighting_goals(trip, leg).from_pack.is_empty()
+  }
 }
 
 fn any_cooks(gear: Gear, choices: [Held], meal: Meal) -> Bool {
