@@ -56,6 +56,11 @@ def warm_then_frost(rng):
     return warm + [("iso-230", days_on("iso-230", frost_c, water_ml))] * rng.randint(1, 3)
 
 
+def six_months(rng):
+    warm = [("valley-230", days_on("valley-230", warm_c, 1000))] * 6
+    return warm + [("iso-230", days_on("iso-230", -4, 1000))] * 8
+
+
 def any_gases(rng):
     shares = []
     for name in rng.choices(list(frosts), k=rng.randint(2, 5)):
@@ -83,12 +88,13 @@ def check(shares, rng):
     assert run.returncode == 0, run.stdout.split("\n\n")[0]
 
 
+seeds = range(int(sys.argv[1]) if len(sys.argv) > 1 else 30)
+hikes = [(draw, seed) for draw in [warm_then_frost, any_gases] for seed in seeds]
 failures = []
-for seed in range(int(sys.argv[1]) if len(sys.argv) > 1 else 30):
-    for draw in [warm_then_frost, any_gases]:
-        rng = random.Random(seed)
-        try:
-            check(draw(rng), rng)
-        except AssertionError as error:
-            failures.append(f"{draw.__name__}, seed {seed}: {error}")
+for draw, seed in hikes + [(six_months, 0)]:
+    rng = random.Random(seed)
+    try:
+        check(draw(rng), rng)
+    except AssertionError as error:
+        failures.append(f"{draw.__name__}, seed {seed}: {error}")
 sys.exit("\n".join(failures) or 0)
