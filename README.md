@@ -89,7 +89,19 @@ Each meal starts with a canister that's back at the air's temperature, unless yo
 
 It leaves out wind, the extra heat that a pot loses over a slow flame, and the last gram or so of vapor that a canister never gives up. It hasn't been compared with a real stove. The plan spends weak gas first, so some meals will be close calls: use `--colder` if you doubt the weather, and raise `min_kpa` and lower `efficiency_percent` if you doubt the stove.
 
-The plan aims to cook the most meals, then to have the fewest at risk, then to have a reserve that lights for the most meals, first in the entered weather and then in the cold spell, then to carry the least weight, and then to buy the fewest canisters. The search doesn't try everything, so a better plan may exist. If its lightest plan would use up your own canisters before meals that no shop's gas can cook, it saves them for those meals alone, and it does the same if only they would take a meal out of risk, or light as the reserve. It first spends the gas with the least pressure. If that costs you anything, it tries again, and spends the gas that could do least for the meals to come. Six months of meals take a few seconds, or two to three times as long if the lightest plan's reserve wouldn't light. A margin makes it take about two to four times as long, and hundreds of missed meals can add a few seconds.
+## The search, and its limits
+
+The plan aims to cook the most meals, then to have the fewest at risk, then to have a reserve that lights for the most meals, first in the entered weather and then in the cold spell, then to carry the least weight, and then to buy the fewest canisters.
+
+If its lightest plan would use up your own canisters before meals that no shop's gas can cook, it saves them for those meals alone, and it does the same if only they would take a meal out of risk. If only they would light as the reserve, it saves just enough of them, and the rest may cook. It first spends the gas with the least pressure. If that costs you anything, it tries again, and spends the gas that could do least for the meals to come.
+
+The search doesn't try everything, so a better plan may exist:
+- A pack with next to no gas to spare can still miss a meal that some plan would cook. Of some 2,000 trial packs that were known to be enough, most of them only just, five missed one to three meals.
+- A canister that's saved for a meal or for the reserve cooks nothing else until then, even if it has gas to spare. Nor does the search try every choice of which one to save. So you may carry more than you have to.
+- It may buy a canister that you could have done without.
+- Weight counts and price doesn't, so you may be told to leave a full canister and buy a weaker one that's a few grams lighter.
+
+Six months of meals take a few seconds. That can be two to three times as long if the lightest plan misses meals or its reserve wouldn't light, and a margin makes it about two to four times as long. Hundreds of missed meals can add a few seconds. A very large pack is slower: six months on 20 or 30 canisters, with no stop, take about 10 s on four cores, or 40 s with a margin.
 
 ## What's proved, and what's tested
 
@@ -130,8 +142,8 @@ The proofs begin with the trip as it was read, and end before the report is put 
 
 These are only tested:
 - The physics: pressure, each fuel's share of the vapor, the heat that's needed, time, cooling, losing the most volatile fuel first, and the blend of a part-used canister. The tests use handbook values, answers worked by hand and two other models.
-- The search: that it buys enough for the meals, to take them out of risk and for a reserve that lights, that it saves your own gas for the meals and the reserve that need it, that the forecast does what it planned, and that on small trips it does as well as trying every plan.
-- Reading the file, printing the report, and the exit code. That includes running those checks on every leg, spare and cooked meal, printing their warnings, saying what a new canister would do, printing the warming that was found, and under a meal at risk, where the risk begins and what each canister would do. The scripts in test/ check the printed plans of two six-month hikes, three of six weeks or more and 300 short ones, most of them with a margin too, against the rules, and against a model that reads the file for itself. Another runs six months in which every meal is missed.
+- The search: that it buys enough for the meals, to take them out of risk and for a reserve that lights, that it saves your own gas for the meals and the reserve that need it, that the forecast does what it planned, and that on small trips it does as well as trying every plan. That your better gas isn't wasted on warm meals is tested on 61 hikes whose packs are known to be enough. On 16 more, saving gas for the reserve has to be no heavier than setting spares aside by hand.
+- Reading the file, printing the report, and the exit code. That includes running those checks on every leg, spare and cooked meal, printing their warnings, saying what a new canister would do, printing the warming that was found, and under a meal at risk, where the risk begins and what each canister would do. The scripts in test/ check the printed plans of two six-month hikes, three of six weeks or more and 350 short ones, most of them with a margin too, against the rules, and against a model that reads the file for itself. Another runs six months in which every meal is missed.
 - That a trip with extreme numbers is refused or forecast, with no crash.
 
 The file's ranges and names, and that its vapor pressure data reaches each meal's starting temperature, in the cold spell too, are checked on each run.

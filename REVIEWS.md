@@ -1,5 +1,7 @@
 # Reviews
 
+Both bugs below have since been fixed, as have questions 1, 3 and 10. The owner has settled the other questions as the program stands.
+
 ## 2027-01-08, of 20ef8e9
 
 One bug, in the search.
