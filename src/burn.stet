@@ -184,9 +184,7 @@ pub proof fn has_one_course(burn: Burn, other: Burn, gear: Gear, canister: Canis
   spec common = min(burn.readings.size, other.readings.size)
   if common > 0 and are_steps(other.readings, gear, canister, meal) {
     steps_agree(burn.readings, other.readings, common - 1, gear, canister, meal)
-    prove every i in 0..common { identical(burn.readings[i], other.readings[i]) } by {
-      steps_agree(burn.readings, other.readings, i, gear, canister, meal)
-    }
+    prove every i in 0..common { identical(burn.readings[i], other.readings[i]) }
   }
 }
 
@@ -205,8 +203,10 @@ pub fn simulate_burn(gear: Gear, canister: Canister, meal: Meal) -> Burn {
     invariant state.comes_after(readings.last(), gear, canister, meal)
     invariant are_steps(readings, gear, canister, meal)
 
-    // So far no fuel has appeared, and the flame hasn't gone out.
+    // So far no fuel has appeared.
     invariant every reading in readings { reading.state.gas.is_part_of(canister.gas) }
+
+    // Nor has the flame gone out.
     invariant every reading in readings { reading.has_flame(gear) }
 
     if state.gas.total() == 0 {
