@@ -107,7 +107,7 @@ fn best_draft(trip: Trip, width: Int) -> Draft {
   var guarded = search(trip, :reserve_that_lights, width, usual)
 
   // As a last resort, she uses her own gas as usual, and only her purchases guard against the cold.
-  if guarded.missed > usual.missed {
+  if rank(trip, guarded).0 > usual_rank.0 {
     guarded = complete(trip, Draft.repeating(trip, usual), :reserve_that_lights, width)
   }
 
@@ -125,12 +125,13 @@ fn usual_draft(trip: Trip, width: Int) -> Draft {
   if meets_lighting_goals(trip, first) { return first }
   var second = search(trip, :reserve_that_lights, width)
 
-  // If that cost a meal, she can use her own gas as at first, and still buy a reserve that lights.
-  if second.missed > first.missed {
+  // If that did worse, she can use her own gas as at first, and still buy a reserve that lights.
+  first_rank = rank(trip, first)
+  if rank(trip, second).0 > first_rank.0 {
     second = complete(trip, Draft.repeating(trip, first), :reserve_that_lights, width)
   }
 
-  if rank(trip, second) < rank(trip, first) { second } else { first }
+  if rank(trip, second) < first_rank { second } else { first }
 }
 
 fn meets_lighting_goals(trip: Trip, draft: Draft) -> Bool {
