@@ -1,8 +1,10 @@
 # Runs the built program on a trip, and checks the rules in NOTES.md against the printed report.
 import json
+import math
 import os
 import re
 import subprocess
+from bisect import bisect_left
 from collections import Counter
 from contextlib import contextmanager
 from dataclasses import dataclass
@@ -367,13 +369,14 @@ class Reader:
             return self.model_burn(canister, {**meal, "canister_c": celsius}, -model_kpa).hottest_c
 
         def works_by(canister, celsius):
-            """If a burn doesn't cook the meal, nor would any that started colder."""
-            while cooks_at(canister, celsius, model_kpa):
-                if hottest_c(canister, celsius) <= 50 - model_c:
-                    return True
-                self.seen["too hot to warm"] += 1
-                celsius -= 1
-            return False
+            """A colder start is weaker and stays cooler, so it all turns on the coldest that cooks."""
+            if not cooks_at(canister, celsius, model_kpa):
+                return False
+            starts = range(math.floor(start_c) + 1, celsius + 1)
+            coldest = starts[bisect_left(starts, True, key=lambda c: cooks_at(canister, c, model_kpa))]
+            is_cool = hottest_c(canister, coldest) <= 50 - model_c
+            self.seen["too hot to warm"] += not is_cool
+            return is_cool
 
         def check_none_works(canisters):
             for number, each in canisters.items():
