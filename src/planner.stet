@@ -168,14 +168,7 @@ fn search(trip: Trip, aim: Aim, width: Int, usual: Draft? = none) -> Draft {
   // It only learns late what she has to carry for a goal, and may have bought gas in the meantime.
   may_be_heavy = aim is :reserve_that_lights and reserve_needs_own_gas(trip)
   if lightest.losses() == (0, 0, 0, 0) and not may_be_heavy { return lightest }
-  var rationed = ration(trip, Draft(trip), aim)
-
-  // Meals at risk can use them up too, so those that nothing else can cook may have to go first.
-  if usual is some(known) and rationed.missed > known.missed {
-    start = Draft.booked_where(trip, known, id => needs_own_gas(trip, id))
-    rationed = ration(trip, start, aim)
-  }
-
+  rationed = ration(trip, Draft(trip), aim, usual)
   if lightest.losses() <= rationed.losses() and not may_be_heavy { return lightest }
   booked = complete(trip, Draft.booked_as(trip, rationed), aim, width)
   if rank(trip, booked) < rank(trip, lightest) { booked } else { lightest }
@@ -214,18 +207,15 @@ fn complete(trip: Trip, take start: Draft, aim: Aim, width: Int) -> Draft {
   drafts[0]
 }
 
-// Shares her own canisters among just the meals that no new one can cook without risk. They're all
-// carried to the end, so that weight plays no part.
-fn ration(trip: Trip, take start: Draft, aim: Aim) -> Draft {
-  for index in 0..start.held.size { start.carry(trip, trip.legs.size - 1, index) }
-
-  by_pressure = share_out(trip, start, aim, :pressure(coldest_pressures(trip)))
+// Shares her own canisters among just the meals that no new one can cook without risk.
+fn ration(trip: Trip, start: Draft, aim: Aim, usual: Draft? = none) -> Draft {
+  by_pressure = ration_by(trip, start, aim, usual, :pressure(coldest_pressures(trip)))
   demands = demands_on_own_gas(trip)
   if by_pressure.losses() <= least_losses(trip.gear, start, demands) { return by_pressure }
 
   // That may have kept gas that starts strong and soon fades, and burned the gas that would last.
   outlook = Outlook(trip.gear, start.held.map(held => held.canister), demands)
-  by_outlook = share_out(trip, start, aim, :outlook(outlook))
+  by_outlook = ration_by(trip, start, aim, usual, :outlook(outlook))
   if by_outlook.losses() < by_pressure.losses() { by_outlook } else { by_pressure }
 }
 
@@ -257,7 +247,22 @@ fn least_losses(gear: Gear, start: Draft, demands: [Demand]) -> Losses {
   (missed, lost - missed, 0, 0)
 }
 
+fn ration_by(trip: Trip, start: Draft, aim: Aim, usual: Draft?, yardstick: Yardstick) -> Draft {
+  rationed = share_out(trip, start, aim, yardstick)
+
+  // Meals at risk can use up her gas too, so those that nothing else can cook may have to go first.
+  if usual is some(known) and rationed.missed > known.missed {
+    booked = Draft.booked_where(trip, known, id => needs_own_gas(trip, id))
+    return share_out(trip, booked, aim, yardstick)
+  }
+
+  rationed
+}
+
+// Her canisters are all carried to the end, so that weight plays no part.
 fn share_out(trip: Trip, take start: Draft, aim: Aim, yardstick: Yardstick) -> Draft {
+  for index in 0..start.held.size { start.carry(trip, trip.legs.size - 1, index) }
+
   var drafts: List<Draft> = [start]
   for leg in 0..trip.legs.size {
     shops = Stage(trip, leg, aim, yardstick, beam_width)
