@@ -4,10 +4,12 @@ import ./canister { Canister }
 import ./gas { Gas, Micrograms }
 import ./meal { Meal }
 
-pub type Status = usable | reserve | left_behind
+// A spare is a whole canister that's never lit. The trip file and the report call it "reserve".
+pub type Status = usable | spare | left_behind
 pub data Slot { canister: Canister, status: Status }
 
-// A canister keeps its slot for the whole hike, so that the slot can serve as its name.
+// A canister keeps its slot for the whole hike, so that the slot can serve as its name. The
+// `reserve` is an amount of gas, which has to stay in the usable canisters between them.
 pub type Pack { pub readonly slots: List<Slot>, pub readonly reserve: Micrograms }
 
 // What would happen if a meal were cooked on the canister in one slot.
@@ -22,21 +24,21 @@ pub spec fn Pack.exact_usable_gas(self) -> Int {
   @slots.sum(slot => if slot.status is :usable { slot.canister.gas.by_fuel.sum() } else { 0 })
 }
 
-// This includes the amount that's held in reserve, but not the reserve canisters.
+// This includes the reserve, but not the spares.
 pub fn Pack.usable_gas(self) -> Int {
   claim result == @exact_usable_gas()
 
   @slots.sum(slot => if slot.status is :usable { slot.canister.gas.total() } else { 0 })
 }
 
-// Says that the reserve amount is all there, or as much of it as `earlier` had, and that each
-// reserve canister is as it was.
+// Says that the reserve is all there, or as much of it as `earlier` had, and that each
+// spare is as it was.
 pub spec fn Pack.keeps_reserve_of(self, earlier: Pack) -> Bool {
   @reserve == earlier.reserve
     and @exact_usable_gas() >= min(earlier.exact_usable_gas(), @reserve)
     and @slots.size >= earlier.slots.size
     and every i in 0..earlier.slots.size {
-      if earlier.slots[i].status is :reserve { @slots[i] == earlier.slots[i] }
+      if earlier.slots[i].status is :spare { @slots[i] == earlier.slots[i] }
     }
 }
 
@@ -50,20 +52,20 @@ pub spec fn Pack.descends_from(self, earlier: Pack) -> Bool {
   }
 }
 
-// Says that the reserve amount would still be there after this burn of the canister in `slot`.
-spec fn Pack.can_spare(self, slot: Int, burn: Burn) -> Bool {
+// Says that the reserve would still be there after this burn of the canister in `slot`.
+spec fn Pack.leaves_reserve(self, slot: Int, burn: Burn) -> Bool {
   used = @slots[slot].canister.gas.by_fuel.sum() - burn.last().state.gas.by_fuel.sum()
   used <= @exact_usable_gas() - @reserve
 }
 
 // Says that the burn cooks the meal from a usable canister's own blend, adds no fuel to it, and
-// spares the reserve.
+// leaves the reserve.
 pub spec fn Pack.cooks_with(self, chosen: Attempt, gear: Gear, meal: Meal) -> Bool {
   @slots.get(chosen.slot) is some(slot)
     and slot.status is :usable
     and chosen.burn.lasts(gear, slot.canister, meal)
     and chosen.burn.last().state.gas.is_part_of(slot.canister.gas)
-    and @can_spare(chosen.slot, chosen.burn)
+    and @leaves_reserve(chosen.slot, chosen.burn)
     and chosen.burn.ending is :ready
     and not chosen.needs_reserve
 }
@@ -75,7 +77,7 @@ pub spec fn Pack.fails_with(self, attempt: Attempt, gear: Gear, meal: Meal) -> B
   if attempt.burn.ending is not :ready { return attempt.burn.dies(gear, slot.canister, meal) }
   attempt.needs_reserve
     and attempt.burn.lasts(gear, slot.canister, meal)
-    and not @can_spare(attempt.slot, attempt.burn)
+    and not @leaves_reserve(attempt.slot, attempt.burn)
 }
 
 // Says that the outcome is true of this pack. A meal is only missed if every usable canister fails.

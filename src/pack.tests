@@ -30,8 +30,8 @@ test "a meal may use all but the reserve, and not a microgram more" {
   expect short.cook_tea(20.0, 0) is none
 }
 
-test "a reserve canister is never lit or left behind" {
-  spare = Slot { canister: full(winter), status: :reserve }
+test "a spare is never lit or left behind" {
+  spare = Slot { canister: full(winter), status: :spare }
   var pack = Pack([spare], 0)
   expect pack.cook_tea(20.0, 0) is none
   pack.leave(0)

@@ -394,7 +394,7 @@ fn Stage.ways_to_cook(
     draft,
     held => is_allowed(held)
       and trials.entered.get(held.canister) is some(left)
-      and @can_spare(draft, :entered, held.canister.gas.total() - left.total()),
+      and @leaves_reserve(draft, :entered, held.canister.gas.total() - left.total()),
     (take branch, index) => {
       if @trip.has_margin { @follow_in_cold(edit branch, index, trials) }
       left = trials.entered.get(branch.held[index].canister) else panic("it was chosen for that")
@@ -409,7 +409,7 @@ fn Stage.ways_to_cook(
 fn Stage.follow_in_cold(self, edit draft: Draft, index: Size, trials: Trials) {
   cold = draft.held[index].canister_in(:cold)
   if trials.cold.get(cold) is some(left)
-      and @can_spare(draft, :cold, cold.gas.total() - left.total()) {
+      and @leaves_reserve(draft, :cold, cold.gas.total() - left.total()) {
     draft.cook_in_cold(@trip, index, left, is_safe: true)
   } else {
     left = trials.at_risk.get(cold) else panic("it was tried for that")
@@ -456,7 +456,7 @@ fn burn_each(
 }
 
 // Once there's been a shop, `cover_reserve` can make up the reserve in hindsight.
-fn Stage.can_spare(self, draft: Draft, weather: Weather, micrograms: Int) -> Bool {
+fn Stage.leaves_reserve(self, draft: Draft, weather: Weather, micrograms: Int) -> Bool {
   @has_passed_shop or draft.gas_where(weather, _ => true) - micrograms >= @trip.pack.reserve
 }
 

@@ -193,7 +193,7 @@ test "it also does with a spare or a low canister, and a stop that sells nothing
     status: :usable,
   }
 
-  other = Slot { ..usable(winter), status: each(:usable, :reserve) }
+  other = Slot { ..usable(winter), status: each(:usable, :spare) }
   pack = Pack([other, low], each(0, 30, 125, 200) * 1_000_000)
   meals = [tea(500.0, 20.0), tea(500.0, -5.0)]
   legs = [leg_with(none, meals), leg_with([], meals), leg_with([summer], meals)]

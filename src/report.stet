@@ -99,7 +99,7 @@ fn describe_start(gear: Gear, forecast: LegForecast) -> Text {
       (some(:left_behind), _) => continue
       (none, _) => "buy"
       (_, :left_behind) => "leave"
-      (_, :reserve) => "reserve"
+      (_, :spare) => "reserve"
       (_, :usable) => "keep"
     }
 
@@ -290,7 +290,7 @@ fn describe_reserve(gear: Gear, leg: Leg, pack: Pack, cold: ColdLeg?) -> Text {
 fn describe_spares(gear: Gear, leg: Leg, pack: Pack) -> Text {
   var text = ""
   for i, slot in pack.slots {
-    if slot.status is not :reserve { continue }
+    if slot.status is not :spare { continue }
     (opening, first) = match spare_state(gear, slot.canister, leg.meals) {
       :lights => continue
       :unlit_for(at) => ("Reserve", at)

@@ -52,7 +52,7 @@ test "the end of the data isn't given as the temperature at which a canister sto
 
 test "the steps of a missed meal show each canister that she may use" {
   empty = Slot { canister: Canister { kind: summer, gas: blend(0.0, 0.0) }, status: :usable }
-  spare = Slot { ..usable(summer), status: :reserve }
+  spare = Slot { ..usable(summer), status: :spare }
   (trip, forecast) = cold_trip([empty, spare, usable(summer)], 0)
   expect describe_steps(trip, forecast, 1) == """
     Day 1, tea: #1 summer is empty

@@ -14,7 +14,7 @@ spec fn gas_that_lights(gear: Gear, pack: Pack, meal: Meal) -> Int {
     } else {
       0
     }
-    :reserve | :left_behind => 0
+    :spare | :left_behind => 0
   })
 }
 

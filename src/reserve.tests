@@ -14,7 +14,7 @@ test "canisters that light hold the reserve between them, to the microgram" {
 }
 
 test "neither a spare nor a canister that was left behind makes the reserve light" {
-  other = Slot { ..usable(winter), status: each(Status.reserve, Status.left_behind) }
+  other = Slot { ..usable(winter), status: each(Status.spare, Status.left_behind) }
   expect not reserve_lights(sample_gear, Pack([other, usable(summer)], 1), tea(500.0, -5.0))
 }
 

@@ -129,7 +129,7 @@ fn PackEntry.to_slot(self, gear: Gear) -> Slot {
     gear.kinds[kind].full
   }
 
-  Slot { canister: Canister { kind, gas }, status: if @reserve { :reserve } else { :usable } }
+  Slot { canister: Canister { kind, gas }, status: if @reserve { :spare } else { :usable } }
 }
 
 fn UsedEntry.to_gas(self, gear: Gear, kind: Kind) -> Gas {

@@ -12,12 +12,12 @@ const body_warmth_c = 35
 pub type WholeCelsius = Int where -100 <= it <= 100
 pub data Warming { slot: Size, celsius: WholeCelsius }
 
-// Says that the burn cooks the meal, spares the reserve and is never above 50 °C.
+// Says that the burn cooks the meal, leaves the reserve and is never above 50 °C.
 spec fn is_safe_way(attempt: Attempt, gear: Gear, pack: Pack, meal: Meal) -> Bool {
   pack.cooks_with(attempt, gear, meal) and attempt.burn.stays_cool()
 }
 
-spec fn can_cook(gear: Gear, pack: Pack, meal: Meal, slot: Size) -> Bool {
+spec fn can_cook_safely(gear: Gear, pack: Pack, meal: Meal, slot: Size) -> Bool {
   any attempt: Attempt {
     attempt.slot == slot and is_safe_way(attempt, gear, pack, meal)
   }
@@ -30,7 +30,7 @@ spec fn Warming.works(self, gear: Gear, pack: Pack, meal: Meal) -> Bool {
   start_c > meal.lit_at_c()
     and @celsius <= 35
     and (every fuel in gear.fuels { fuel.vapor_kpa(start_c) is not none })
-    and can_cook(gear, pack, Meal { ..meal, canister_c: start_c }, @slot)
+    and can_cook_safely(gear, pack, Meal { ..meal, canister_c: start_c }, @slot)
 }
 
 // Says that `found` works and comes before all others that do, or that none works.
@@ -49,11 +49,11 @@ spec fn is_advice(found: Warming?, gear: Gear, pack: Pack, left: Pack, meal: Mea
     or (is_least(none, gear, pack, meal) and is_least(found, gear, left, meal))
 }
 
-// A canister that can cook a meal isn't her spare, no burn of it dies or is ever above 50 °C, and
-// the whole reserve is still there once the water is ready. So that's what she gets by warming one
-// as she's told.
-pub proof fn can_cook_means_it_lasts(gear: Gear, pack: Pack, meal: Meal, slot: Size, burn: Burn) {
-  require can_cook(gear, pack, meal, slot)
+// A canister that can cook a meal safely isn't her spare, no burn of it dies or is ever above
+// 50 °C, and the whole reserve is still there once the water is ready. So that's what she gets by
+// warming one as she's told.
+pub proof fn safe_cooking_lasts(gear: Gear, pack: Pack, meal: Meal, slot: Size, burn: Burn) {
+  require can_cook_safely(gear, pack, meal, slot)
 
   spec canister = pack.slots[slot].canister
   claim pack.slots[slot].status is :usable and not burn.dies(gear, canister, meal)
@@ -84,8 +84,8 @@ pub proof fn can_cook_means_it_lasts(gear: Gear, pack: Pack, meal: Meal, slot: S
   }
 }
 
-fn first_that_cooks(gear: Gear, pack: Pack, meal: Meal) -> Size? {
-  claim if result is some(first) { can_cook(gear, pack, meal, first) }
+fn first_that_cooks_safely(gear: Gear, pack: Pack, meal: Meal) -> Size? {
+  claim if result is some(first) { can_cook_safely(gear, pack, meal, first) }
   claim every other: Attempt {
     if is_safe_way(other, gear, pack, meal) { result is some(first) and first <= other.slot }
   }
@@ -123,8 +123,9 @@ fn first_that_cooks(gear: Gear, pack: Pack, meal: Meal) -> Size? {
   none
 }
 
-// Returns the lowest whole temperature at which a canister cooks the meal, and the first that does.
-// Warmer isn't always better, since a burn can overheat or leave the data, so this skips no degree.
+// Returns the lowest whole temperature at which a canister cooks the meal safely, and the first
+// that does. Warmer isn't always better, since a burn can overheat or leave the data, so this skips
+// no degree.
 fn least_warming(gear: Gear, pack: Pack, meal: Meal) -> Warming? {
   claim is_least(result, gear, pack, meal)
 
@@ -141,7 +142,9 @@ fn least_warming(gear: Gear, pack: Pack, meal: Meal) -> Warming? {
     }
 
     warmed = Meal { ..meal, canister_c: start_c }
-    if first_that_cooks(gear, pack, warmed) is some(slot) { return Warming { slot, celsius } }
+    if first_that_cooks_safely(gear, pack, warmed) is some(slot) {
+      return Warming { slot, celsius }
+    }
   }
 
   none

@@ -20,7 +20,7 @@ test "the lowest temperature wins, and then the lowest number" {
 }
 
 test "she isn't told to warm a spare, or a canister that she left behind" {
-  other = Slot { ..usable(winter), status: each(Status.reserve, Status.left_behind) }
+  other = Slot { ..usable(winter), status: each(Status.spare, Status.left_behind) }
   expect warming_for([other]) is none
   expect warming_for([other, usable(summer)])?.slot == 1
 }

@@ -28,7 +28,7 @@ class Canister:
     kind: dict
     grams: float  # This is what the report says that it holds.
     blend: list  # This is what the model says that it holds.
-    is_reserve: bool = False
+    is_spare: bool = False
 
     def __post_init__(self):
         self.other_blend = self.blend  # This is for the weather that isn't being followed.
@@ -81,7 +81,7 @@ class Reader:
         self.pack[self.last_number] = canister
 
     def usable(self):
-        return {number: each for number, each in self.pack.items() if not each.is_reserve}
+        return {number: each for number, each in self.pack.items() if not each.is_spare}
 
     def usable_g(self):
         return sum(canister.grams for canister in self.usable().values())
@@ -172,7 +172,7 @@ class Reader:
 
     def read_spares(self, meals):
         for number, each in self.pack.items():
-            if not each.is_reserve:
+            if not each.is_spare:
                 continue
             if self.read_spare("Reserve", number, meals):
                 self.seen["unlit spare"] += 1
@@ -212,12 +212,12 @@ class Reader:
         yield
         self.swap_blends()
 
-    def spare_g(self):
+    def surplus_g(self):
         return sum(sum(each.blend) for each in self.usable().values()) - self.trip["reserve_g"]
 
     def cooks(self, canister, meal, margin_kpa):
         burn = self.model_burn(canister, meal, margin_kpa)
-        left_g = self.spare_g() + sum(burn.blend)
+        left_g = self.surplus_g() + sum(burn.blend)
 
         # A canister that she left is tried as though she'd kept it, on top of what's in her pack.
         if not any(canister is each for each in self.left.values()):
@@ -256,10 +256,10 @@ class Reader:
     def read_cold_reserve(self, meals):
         if short := self.take_if(r"In a cold spell, the pack is (\S+) g short of the reserve"):
             self.seen["cold: short"] += 1
-            error_g = abs(self.spare_g() + float(short[1]))
+            error_g = abs(self.surplus_g() + float(short[1]))
             self.check(error_g <= rounding_g + model_g, "the cold spell's shortfall is right")
             return
-        self.check(self.spare_g() >= -model_g, "the cold spell's shortfall is reported")
+        self.check(self.surplus_g() >= -model_g, "the cold spell's shortfall is reported")
         self.seen["cold: wouldn't light"] += self.read_unlit("In a cold spell, the", meals)
 
     def lights(self, blend, meal, margin_kpa):
@@ -280,7 +280,7 @@ class Reader:
         carry = self.take(r"Carry (\d+) canisters?, weighing (\S+) g")
         self.left = {}
         for number, canister in list(self.pack.items()):
-            actions = "reserve" if canister.is_reserve else "keep|leave" if stop else "keep"
+            actions = "reserve" if canister.is_spare else "keep|leave" if stop else "keep"
             action = self.take(f"({actions}) +{self.label(number)} +{canister.grams:.1f} g.*")[1]
             self.seen[action] += 1
             if action == "leave":
@@ -407,14 +407,14 @@ class Reader:
         easy = self.model_burn(canister, meal, -model_kpa)
         hard = self.model_burn(canister, meal, model_kpa)
         is_weak = hard.least_kpa < self.trip["stove"]["min_kpa"] + model_kpa
-        spare_g = self.spare_g()
+        surplus_g = self.surplus_g()
         used_g = sum(canister.blend) - sum(easy.blend)
         return {
             "too little pressure": is_weak and hard.seconds == 0 and sum(canister.blend) > 0,
             "loses pressure": is_weak and easy.seconds > 0,
             "is empty": sum(canister.blend) == 0,
             "runs out": sum(easy.blend) <= model_g and easy.seconds > 0,
-            "some of the reserve": easy.heat_share > 0.999 and used_g > spare_g - model_g,
+            "some of the reserve": easy.heat_share > 0.999 and used_g > surplus_g - model_g,
         }[reason]
 
     def read_end(self, day, burn_counts):
@@ -437,14 +437,14 @@ class Reader:
             self.check(error_g <= 0.005 * sum(blend) + model_g, f"the model's blend is {blend}")
 
     def check_lighting(self, blend, altitude_m, celsius):
-        def spare_kpa(at_c):
+        def surplus_kpa(at_c):
             return self.model.kpa(blend, at_c, altitude_m) - self.trip["stove"]["min_kpa"]
 
         if celsius is None:
             self.check(sum(blend) == 0, "only an empty canister won't light on a hot day")
         else:
-            lights = spare_kpa(int(celsius)) >= -model_kpa
-            self.check(lights and spare_kpa(int(celsius) - 1) < model_kpa, "it lights down to that")
+            lights = surplus_kpa(int(celsius)) >= -model_kpa
+            self.check(lights and surplus_kpa(int(celsius) - 1) < model_kpa, "it lights down to that")
 
 
 def run_program(trip, margin=0):
