@@ -6,6 +6,7 @@
 import ./canister { Canister }
 import ./forecast { LegPlan }
 import ./gas { Gas }
+import ./meal { Weather }
 import ./trip { Trip }
 
 // The planner treats canisters as alike if they hold the same gas, to within this.
@@ -14,8 +15,6 @@ const micrograms_per_level = 10_000_000
 pub data Purchase { leg: Size, position: Size }
 pub type Source = packed(Size) | bought(Purchase)
 pub data MealId { leg: Size, meal: Size }
-
-pub type Weather = entered | cold
 
 // These come ahead of weight: the meals that are missed, those at risk, those for which the reserve
 // wouldn't light, and those for which it wouldn't in the cold spell.

@@ -10,6 +10,9 @@ pub type WaterAmount = F64 where 0.0 <= it <= 100_000.0
 pub type WaterCelsius = F64 where 0.0 <= it <= 60.0
 pub type Margin = Int where 0 <= it <= 30
 
+// The air is either as she entered it, or lower by its margin in a cold spell.
+pub type Weather = entered | cold
+
 pub data Meal {
   day: Int,
   name: Name,

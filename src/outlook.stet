@@ -3,9 +3,9 @@
 import parallel
 import ./burn { Gear, simulate_burn }
 import ./canister { Canister }
-import ./draft { MealId, Weather }
+import ./draft { MealId }
 import ./gas { to_grams }
-import ./meal { Meal }
+import ./meal { Meal, Weather }
 
 // A canister is tried at this many levels, from where it is now down to nearly empty.
 const levels = 64

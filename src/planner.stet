@@ -6,10 +6,10 @@ import parallel
 import ./burn { Gear, simulate_burn }
 import ./canister { Canister }
 import ./cold_spell { follow_cold_spell }
-import ./draft { Draft, Held, Losses, MealId, Weather, offers }
+import ./draft { Draft, Held, Losses, MealId, offers }
 import ./forecast { LegPlan, follow }
 import ./gas { Gas, to_grams }
-import ./meal { Meal }
+import ./meal { Meal, Weather }
 import ./outlook { Demand, Outlook }
 import ./reserve { reserve_lights }
 import ./trip { Trip }

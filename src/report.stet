@@ -5,9 +5,9 @@ import ./canister { Canister }
 import ./cold_spell { ColdLeg, ColdSpell }
 import ./forecast { Forecast, LegForecast }
 import ./gas { Gas, to_grams }
-import ./meal { Meal }
+import ./meal { Meal, Weather }
 import ./pack { Attempt, Outcome, Pack }
-import ./reserve { reserve_state, spare_state }
+import ./reserve { ReserveState, reserve_state, spare_state }
 import ./trip { Leg, Trip }
 import ./warming { find_warmings }
 
@@ -269,51 +269,56 @@ fn describe_end(gear: Gear, leg: Leg, pack: Pack) -> Text {
   text
 }
 
-fn describe_reserve(gear: Gear, leg: Leg, pack: Pack, cold: ColdLeg?) -> Text {
-  amount: Text = if pack.reserve > 0 {
-    "    Of that, {grams(pack.reserve)} is the reserve\n"
-  } else {
-    ""
-  }
-
-  spares = describe_spares(gear, leg, pack)
-  match reserve_state(gear, pack, leg.meals) {
-    :lights => amount + spares + describe_cold_reserve(gear, leg, cold)
-    :unlit_for(first) => {
-      meal = leg.meals[first]
-      amount + spares + "  The reserve wouldn't light for day {meal.day}, {meal.name}\n"
-    }
-    :short_by(micrograms) => spares + "  The pack is {grams(micrograms)} short of the reserve\n"
-  }
-}
-
-fn describe_spares(gear: Gear, leg: Leg, pack: Pack) -> Text {
+fn describe_reserve(gear: Gear, leg: Leg, pack: Pack, spell: ColdLeg?) -> Text {
+  state = reserve_state(gear, pack, leg.meals)
   var text = ""
-  for i, slot in pack.slots {
-    if slot.status is not :spare { continue }
-    (opening, first) = match spare_state(gear, slot.canister, leg.meals) {
-      :lights => continue
-      :unlit_for(at) => ("Reserve", at)
-      :cold_unlit_for(at) => ("In a cold spell, reserve", at)
-    }
+  if pack.reserve > 0 and state is not :short_by(_) {
+    text += "    Of that, {grams(pack.reserve)} is the reserve\n"
+  }
 
-    meal = leg.meals[first]
-    text += "  {opening} {label(gear, pack, i)} wouldn't light for day {meal.day}, {meal.name}\n"
+  text += spare_warnings(gear, leg, pack)
+  text += reserve_warning(state, leg, :entered)
+  if state is :lights and spell is some(cold) {
+    cold_meals = leg.meals.map(meal => meal.in_cold_spell())
+    text += reserve_warning(reserve_state(gear, cold.end, cold_meals), leg, :cold)
   }
 
   text
 }
 
-fn describe_cold_reserve(gear: Gear, leg: Leg, spell: ColdLeg?) -> Text {
-  cold = spell else return ""
-  match reserve_state(gear, cold.end, leg.meals.map(meal => meal.in_cold_spell())) {
+fn reserve_warning(state: ReserveState, leg: Leg, weather: Weather) -> Text {
+  match state {
     :lights => ""
-    :unlit_for(first) => {
-      meal = leg.meals[first]
-      "  In a cold spell, the reserve wouldn't light for day {meal.day}, {meal.name}\n"
-    }
+    :unlit_for(first) => unlit_warning("the reserve", leg.meals[first], weather)
     :short_by(micrograms) =>
-      "  In a cold spell, the pack is {grams(micrograms)} short of the reserve\n"
+      warning("the pack is {grams(micrograms)} short of the reserve", weather)
+  }
+}
+
+fn spare_warnings(gear: Gear, leg: Leg, pack: Pack) -> Text {
+  var text = ""
+  for i, slot in pack.slots {
+    if slot.status is not :spare { continue }
+    spare = "reserve {label(gear, pack, i)}"
+    text += match spare_state(gear, slot.canister, leg.meals) {
+      :lights => continue
+      :unlit_for(first) => unlit_warning(spare, leg.meals[first], :entered)
+      :cold_unlit_for(first) => unlit_warning(spare, leg.meals[first], :cold)
+    }
+  }
+
+  text
+}
+
+fn unlit_warning(subject: Str, meal: Meal, weather: Weather) -> Text {
+  warning("{subject} wouldn't light for day {meal.day}, {meal.name}", weather)
+}
+
+// The clause begins with a small letter.
+fn warning(clause: Str, weather: Weather) -> Text {
+  match weather {
+    :entered => "  {clause[..1].upper_ascii()}{clause[1..]}\n"
+    :cold => "  In a cold spell, {clause}\n"
   }
 }
 
