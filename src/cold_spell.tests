@@ -2,12 +2,14 @@ import ./canister { Canister }
 import ./forecast { LegPlan, follow }
 import ./meal { Margin }
 import ./pack { Slot }
-import ./samples { blend, large, leg_with, sample_gear, summer, tea, usable, winter, with_margin }
+import ./samples {
+  blend, large, leg_with, summer, tea, trip_with_pack, usable, winter, with_margin,
+}
 
 const snow = Meal { ..tea(0.0, -1.0), snow_to_melt_g: 500.0 }
 
 fn follow_both(pack: Pack, legs: [Leg], plans: [LegPlan], margin: Margin) -> (Forecast, ColdSpell) {
-  trip = with_margin(Trip { gear: sample_gear, pack, legs }, margin)
+  trip = with_margin(trip_with_pack(pack, legs), margin)
   forecast = follow(trip, plans)
   (forecast, follow_cold_spell(trip, forecast))
 }

@@ -1,11 +1,10 @@
-import ./pack { Pack }
-import ./samples { blend, large, leg_with, sample_gear, summer, tea, usable, winter }
+import ./samples { blend, large, leg_with, summer, tea, trip_with, winter }
 
 // Each leg lasts one day.
 fn three_legs() -> Trip {
   meals = [tea(500.0, 20.0)]
   legs = [leg_with(none, meals), leg_with([summer, winter], meals), leg_with([summer], meals)]
-  Trip { gear: sample_gear, pack: Pack([usable(large)], 0), legs }
+  trip_with([large], 0, legs)
 }
 
 test "each kind is offered from the last stop that sold it" {

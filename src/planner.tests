@@ -2,18 +2,11 @@ import random
 import ./forecast { Forecast, follow }
 import ./pack { Pack, Slot }
 import ./samples {
-  blend, example, full, large, leg_with, sample_gear, summer, tea, usable, winter, with_margin,
+  blend, example, full, large, leg_with, sample_gear, summer, tea, trip_with, trip_with_pack,
+  usable, winter, with_margin,
 }
 import ./trip { Leg }
 import ./trip_file
-
-fn trip_with(packed: List<Size>, reserve_g: Int, legs: List<Leg>) -> Trip {
-  Trip {
-    gear: sample_gear,
-    pack: Pack(packed.map(kind => usable(kind)), reserve_g * 1_000_000),
-    legs,
-  }
-}
 
 fn forecast_for(trip: Trip) -> Forecast { follow(trip, plan(trip)) }
 
@@ -67,7 +60,7 @@ test "for the same weight, it buys fewer canisters" {
 
 test "an empty canister isn't carried on toward a reserve that's short" {
   empty = Slot { canister: Canister { kind: summer, gas: blend(0.0, 0.0) }, status: :usable }
-  trip = Trip { gear: sample_gear, pack: Pack([empty], 20_000_000), legs: [leg_with([], [])] }
+  trip = trip_with_pack(Pack([empty], 20_000_000), [leg_with([], [])])
   expect forecast_for(trip).legs[0].start.slots[0].status == :left_behind
 }
 
@@ -197,7 +190,7 @@ test "it also does with a spare or a low canister, and a stop that sells nothing
   pack = Pack([other, low], each(0, 30, 125, 200) * 1_000_000)
   meals = [tea(500.0, 20.0), tea(500.0, -5.0)]
   legs = [leg_with(none, meals), leg_with([], meals), leg_with([summer], meals)]
-  trip = Trip { gear: sample_gear, pack, legs }
+  trip = trip_with_pack(pack, legs)
   expect_borne_out(trip, best_draft(trip, 6))
 }
 
@@ -428,7 +421,7 @@ test "it also does when the reserve is within a gram of being burned" {
   legs = [leg_with([], [snow, tea(100.0, -18.0)]), leg_with([], [snow])]
   reserve = each(86, 92, 93, 186, 192, 193) * 1_000_000 + each(0..10) * 100_000
   pack = Pack([usable(winter), usable(summer)], reserve)
-  trip = with_margin(Trip { gear: sample_gear, pack, legs }, 8)
+  trip = with_margin(trip_with_pack(pack, legs), 8)
   expect_borne_out(trip, search(trip, :reserve_that_lights, 3))
 }
 

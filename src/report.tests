@@ -2,7 +2,7 @@ import ./burn { Ending, Reading, simulate_burn }
 import ./canister { Canister }
 import ./forecast { LegPlan, follow }
 import ./pack { Slot }
-import ./samples { blend, leg_with, sample_gear, summer, tea, usable, winter }
+import ./samples { blend, leg_with, sample_gear, summer, tea, trip_with_pack, usable, winter }
 
 // Describes a burn that starts at 20 °C, and ends at -3 °C with this share of the heat delivered.
 fn verdict_on(ending: Ending, heat_share: F64) -> Text {
@@ -26,7 +26,7 @@ test verdict_on {
 // Makes a trip whose one meal is too cold for butane.
 fn cold_trip(slots: List<Slot>, reserve: Int) -> (Trip, Forecast) {
   legs = [leg_with(none, [tea(500.0, -5.0)])]
-  trip = Trip { gear: sample_gear, pack: Pack(slots, reserve), legs }
+  trip = trip_with_pack(Pack(slots, reserve), legs)
   (trip, follow(trip, [LegPlan { suggestions: [none] }]))
 }
 

@@ -4,7 +4,7 @@ import ./canister { Canister, Kind }
 import ./fuel { Celsius, Fuel }
 import ./gas { Gas, Grams, to_micrograms }
 import ./meal { Altitude, Margin, Meal, WaterAmount }
-import ./pack { Slot }
+import ./pack { Pack, Slot }
 import ./trip { Leg, Stop, Trip }
 
 pub const propane = Fuel {
@@ -78,6 +78,15 @@ pub fn usable(kind: Size) -> Slot { Slot { canister: full(kind), status: :usable
 pub fn leg_with(sells: List<Size>?, meals: List<Meal>) -> Leg {
   stop = sells.map(kinds => Stop { name: "town", sells: kinds })
   Leg { stop, first_day: 1, days: max(meals.size, 1), end_altitude_m: 0, meals }
+}
+
+pub fn trip_with_pack(pack: Pack, legs: List<Leg>) -> Trip {
+  Trip { gear: sample_gear, pack, legs }
+}
+
+// Makes a trip that she starts with a full canister of each of these kinds.
+pub fn trip_with(packed: List<Size>, reserve_g: Int, legs: List<Leg>) -> Trip {
+  trip_with_pack(Pack(packed.map(kind => usable(kind)), reserve_g * 1_000_000), legs)
 }
 
 pub fn with_margin(take trip: Trip, margin: Margin) -> Trip {

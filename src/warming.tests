@@ -1,8 +1,9 @@
 import ./canister { Canister }
 import ./forecast { LegPlan, follow }
 import ./pack { Slot, Status }
-import ./samples { blend, leg_with, sample_gear, summer, tea, usable, winter }
-import ./trip { Trip }
+import ./samples {
+  blend, leg_with, sample_gear, summer, tea, trip_with, trip_with_pack, usable, winter,
+}
 
 const frosty_tea = tea(500.0, -10.0)
 
@@ -57,7 +58,7 @@ test "a temperature is found even if a warmer burn would leave the data" {
 
 test "each missed meal goes by the gas that's left at that meal" {
   leg = leg_with(none, [frosty_tea, frosty_tea, tea(3000.0, 30.0), frosty_tea])
-  trip = Trip { gear: sample_gear, pack: Pack([usable(summer)], 0), legs: [leg] }
+  trip = trip_with([summer], 0, [leg])
   forecast = follow(trip, [LegPlan { suggestions: [none, none, none, none] }]).legs[0]
   full = least_warming(sample_gear, forecast.start, frosty_tea)
   used = least_warming(sample_gear, forecast.end, frosty_tea)
@@ -68,7 +69,7 @@ test "each missed meal goes by the gas that's left at that meal" {
 // Returns each leg's warming for one frosty meal, if she leaves these slots at the first stop.
 fn warmings_after_leaving(slots: List<Slot>, leave: List<Size>, reserve: Int) -> List<Warming?> {
   legs = List.filled(2, leg_with([], [frosty_tea]))
-  trip = Trip { gear: sample_gear, pack: Pack(slots, reserve), legs }
+  trip = trip_with_pack(Pack(slots, reserve), legs)
   plans = [LegPlan { leave, suggestions: [none] }, LegPlan { suggestions: [none] }]
   follow(trip, plans).legs.map(forecast => find_warmings(sample_gear, legs[0], forecast)[0])
 }
