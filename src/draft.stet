@@ -16,9 +16,15 @@ pub data Purchase { leg: Size, position: Size }
 pub type Source = packed(Size) | bought(Purchase)
 pub data MealId { leg: Size, meal: Size }
 
-// These come ahead of weight: the meals that are missed, those at risk, those for which the reserve
-// wouldn't light, and those for which it wouldn't in the cold spell.
-pub type Losses = (Int, Int, Int, Int)
+// Each of these counts meals. They're compared in this order, and they all come ahead of weight.
+pub data Losses {
+  missed: Int = 0,
+  at_risk: Int = 0,
+  unlit: Int = 0,       // The reserve wouldn't light for these.
+  cold_unlit: Int = 0,  // It wouldn't light for these in the cold spell.
+}
+
+Losses is Ordered
 
 pub data Held {
   canister: Canister,
@@ -34,10 +40,7 @@ pub data Held {
 pub data Draft {
   held: List<Frozen<Held>>,
   retired: Frozen<List<Frozen<Held>>>,  // No later meal will use these.
-  missed: Int = 0,
-  at_risk: Int = 0,
-  unlit: Int = 0,  // This counts the meals for which the reserve was meant to light, and doesn't.
-  cold_unlit: Int = 0,
+  losses: Losses = Losses {},           // Only the search's goals count as unlit here.
   gram_days: Int = 0,
   purchases: Int = 0,
 
@@ -144,7 +147,15 @@ pub fn Draft.save(edit self, source: Source, free_from_leg: Size) {
   }
 }
 
-pub fn Draft.losses(self) -> Losses { (@missed, @at_risk, @unlit, @cold_unlit) }
+pub fn Draft.with_meal_missed(take self) -> Draft {
+  @losses.missed += 1
+  self
+}
+
+pub fn Draft.with_meal_at_risk(take self) -> Draft {
+  @losses.at_risk += 1
+  self
+}
 
 pub fn Draft.has_booking(self, meal: MealId) -> Bool {
   @held.any(held => held.booked.first() == meal)
@@ -201,7 +212,7 @@ pub fn Draft.cook_in_cold(edit self, trip: Trip, index: Size, left: Gas, is_safe
   if is_safe {
     @cold_floor = trip.pack.reserve
   } else {
-    @at_risk += 1
+    @losses.at_risk += 1
     @cold_floor -= before.gas.total() - left.total()
   }
 

@@ -103,11 +103,11 @@ fn best_draft(trip: Trip, width: Int) -> Draft {
   if not trip.has_margin { return usual_draft(trip, width) }
   usual = usual_draft(trip.without_margin(), width)
   usual_rank = rank(trip, usual)
-  if usual_rank.0 is (_, 0, 0, 0) { return usual }
+  if usual_rank.losses is Losses { at_risk: 0, unlit: 0, cold_unlit: 0, .. } { return usual }
   var guarded = search(trip, :reserve_that_lights, width, usual)
 
   // As a last resort, she uses her own gas as usual, and only her purchases guard against the cold.
-  if rank(trip, guarded).0 > usual_rank.0 {
+  if rank(trip, guarded).losses > usual_rank.losses {
     guarded = complete(trip, Draft.repeating(trip, usual), :reserve_that_lights, width)
   }
 
@@ -127,7 +127,7 @@ fn usual_draft(trip: Trip, width: Int) -> Draft {
 
   // If that did worse, she can use her own gas as at first, and still buy a reserve that lights.
   first_rank = rank(trip, first)
-  if rank(trip, second).0 > first_rank.0 {
+  if rank(trip, second).losses > first_rank.losses {
     second = complete(trip, Draft.repeating(trip, first), :reserve_that_lights, width)
   }
 
@@ -146,17 +146,20 @@ fn meets_lighting_goals(trip: Trip, draft: Draft) -> Bool {
 }
 
 // The better of two finished drafts has the lower rank.
-fn rank(trip: Trip, draft: Draft) -> (Losses, Int, Int) {
+data Rank { losses: Losses, gram_days: Int, purchases: Int }
+
+Rank is Ordered
+
+fn rank(trip: Trip, draft: Draft) -> Rank {
   forecast = follow(trip, draft.to_plans(trip))
-  (at_risk, cold_unlit) = if trip.has_margin {
+  var losses = Losses { missed: forecast.missed_meals(), unlit: forecast.unlit_meals(trip) }
+  if trip.has_margin {
     spell = follow_cold_spell(trip, forecast)
-    (spell.meals_at_risk(), spell.unlit_meals(trip))
-  } else {
-    (0, 0)
+    losses.at_risk = spell.meals_at_risk()
+    losses.cold_unlit = spell.unlit_meals(trip)
   }
 
-  losses = (forecast.missed_meals(), at_risk, forecast.unlit_meals(trip), cold_unlit)
-  (losses, draft.gram_days, draft.purchases)
+  Rank { losses, gram_days: draft.gram_days, purchases: draft.purchases }
 }
 
 // A search that favors light drafts can use up her own canisters long before the meals that nothing
@@ -167,9 +170,9 @@ fn search(trip: Trip, aim: Aim, width: Int, usual: Draft? = none) -> Draft {
 
   // It only learns late what she has to carry for a goal, and may have bought gas in the meantime.
   may_be_heavy = aim is :reserve_that_lights and reserve_needs_own_gas(trip)
-  if lightest.losses() == (0, 0, 0, 0) and not may_be_heavy { return lightest }
+  if lightest.losses == Losses {} and not may_be_heavy { return lightest }
   rationed = ration(trip, Draft(trip), aim, usual)
-  if lightest.losses() <= rationed.losses() and not may_be_heavy { return lightest }
+  if lightest.losses <= rationed.losses and not may_be_heavy { return lightest }
   booked = complete(trip, Draft.booked_as(trip, rationed), aim, width)
   if rank(trip, booked) < rank(trip, lightest) { booked } else { lightest }
 }
@@ -211,12 +214,12 @@ fn complete(trip: Trip, take start: Draft, aim: Aim, width: Int) -> Draft {
 fn ration(trip: Trip, start: Draft, aim: Aim, usual: Draft? = none) -> Draft {
   by_pressure = ration_by(trip, start, aim, usual, :pressure(coldest_pressures(trip)))
   demands = demands_on_own_gas(trip)
-  if by_pressure.losses() <= least_losses(trip.gear, start, demands) { return by_pressure }
+  if by_pressure.losses <= least_losses(trip.gear, start, demands) { return by_pressure }
 
   // That may have kept gas that starts strong and soon fades, and burned the gas that would last.
   outlook = Outlook(trip.gear, start.held.map(held => held.canister), demands)
   by_outlook = ration_by(trip, start, aim, usual, :outlook(outlook))
-  if by_outlook.losses() < by_pressure.losses() { by_outlook } else { by_pressure }
+  if by_outlook.losses < by_pressure.losses { by_outlook } else { by_pressure }
 }
 
 fn demands_on_own_gas(trip: Trip) -> List<Demand> {
@@ -244,14 +247,14 @@ fn least_losses(gear: Gear, start: Draft, demands: [Demand]) -> Losses {
   hopeless = demands.filter(demand => not any_cooks(gear, own, demand.meal))
   missed = hopeless.count(demand => demand.weather is :entered)
   lost = Set.of(hopeless.map(demand => demand.id)).size
-  (missed, lost - missed, 0, 0)
+  Losses { missed, at_risk: lost - missed }
 }
 
 fn ration_by(trip: Trip, start: Draft, aim: Aim, usual: Draft?, yardstick: Yardstick) -> Draft {
   rationed = share_out(trip, start, aim, yardstick)
 
   // Meals at risk can use up her gas too, so those that nothing else can cook may have to go first.
-  if usual is some(known) and rationed.missed > known.missed {
+  if usual is some(known) and rationed.losses.missed > known.losses.missed {
     booked = Draft.booked_where(trip, known, id => needs_own_gas(trip, id))
     return share_out(trip, booked, aim, yardstick)
   }
@@ -351,7 +354,7 @@ fn Stage.serve(self, drafts: [Draft], meal: Size) -> List<Draft> {
 
     // No meal is skipped to keep a booking.
     if ways.is_empty() { ways = @ways_to_cook(draft, id, trials, _ => true) }
-    if ways.is_empty() { branches.push(Draft { ..draft, missed: draft.missed + 1 }) }
+    if ways.is_empty() { branches.push(draft.with_meal_missed()) }
     branches.append(ways)
   }
 
@@ -375,7 +378,7 @@ fn Stage.protect(self, drafts: [Draft], meal: Size) -> List<Draft> {
     })
 
     branches.append(ways)
-    branches.push(Draft { ..draft, at_risk: draft.at_risk + 1 })
+    branches.push(draft.with_meal_at_risk())
   }
 
   @most_promising(branches, meals[meal + 1..])
@@ -498,8 +501,8 @@ fn Stage.count_lost_goals(self, edit draft: Draft) {
   for goal in @goals.from_pack {
     if @holds_reserve_for(draft, goal) { continue }
     match goal.weather {
-      :entered => draft.unlit += 1
-      :cold => draft.cold_unlit += 1
+      :entered => draft.losses.unlit += 1
+      :cold => draft.losses.cold_unlit += 1
     }
   }
 }
@@ -624,7 +627,7 @@ fn Stage.most_promising(self, take drafts: List<Draft>, meals_to_come: [Meal]) -
     ranking.push(Ranked { draft, gram_days, strength })
   }
 
-  ranking.sort_by(row => (row.draft.losses(), row.gram_days, row.draft.purchases, -row.strength))
+  ranking.sort_by(row => (row.draft.losses, row.gram_days, row.draft.purchases, -row.strength))
 
   var varied = List<Draft>(), similar = List<Draft>()
   var strengths_by_load = Map<List<(Size, Int)>, List<F64>>()

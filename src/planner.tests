@@ -164,8 +164,8 @@ fn expect_borne_out(trip: Trip, draft: Draft) {
   plans = draft.to_plans(trip)
   forecast = follow(trip, plans)
   (missed, _, gram_days) = score(trip, forecast)
-  expect (missed, gram_days) == (draft.missed, draft.gram_days)
-  expect follow_cold_spell(trip, forecast).meals_at_risk() == draft.at_risk
+  expect (missed, gram_days) == (draft.losses.missed, draft.gram_days)
+  expect follow_cold_spell(trip, forecast).meals_at_risk() == draft.losses.at_risk
   for i, leg in forecast.legs {
     expect plans[i].suggestions == leg.outcomes.map(outcome => if outcome is :cooked(chosen) {
       some(chosen.slot)
@@ -277,7 +277,8 @@ test "with her canisters booked, it misses no more than the ration, and is borne
   aim = each(Aim.all)
   rationed = ration(trip, Draft(trip), aim)
   draft = complete(trip, Draft.booked_as(trip, rationed), aim, 2)
-  expect (draft.missed, draft.unlit) <= (rationed.missed, rationed.unlit)
+  expect (draft.losses.missed, draft.losses.unlit)
+    <= (rationed.losses.missed, rationed.losses.unlit)
   expect_borne_out(trip, draft)
 }
 
@@ -285,8 +286,8 @@ test "repeating a draft's use of her canisters loses no meal, and no lit reserve
   trip = trip_with_warm_spells(seed)
   first = search(trip, :any_reserve, 2)
   second = complete(trip, Draft.repeating(trip, first), :reserve_that_lights, 2)
-  (missed, _, unlit, _) = rank(trip, second).0
-  expect (missed, unlit) <= (first.missed, rank(trip, first).0.2)
+  losses = rank(trip, second).losses
+  expect (losses.missed, losses.unlit) <= (first.losses.missed, rank(trip, first).losses.unlit)
   expect_borne_out(trip, second)
 }
 
@@ -339,7 +340,10 @@ fn sequences(base: Int, length: Int) -> List<List<Size>> {
 fn full_score(trip: Trip, forecast: Forecast) -> (Losses, Int) {
   (missed, unlit, gram_days) = score(trip, forecast)
   spell = follow_cold_spell(trip, forecast)
-  ((missed, spell.meals_at_risk(), unlit, spell.unlit_meals(trip)), gram_days)
+  (
+    Losses { missed, at_risk: spell.meals_at_risk(), unlit, cold_unlit: spell.unlit_meals(trip) },
+    gram_days,
+  )
 }
 
 // Tries every plan for a trip of one leg that leaves nothing behind.
@@ -449,7 +453,7 @@ test "her winter gas is saved for weeks, if only that would keep a meal out of r
   warm = leg_with([summer], List.filled_by(20, i => tea(F64(300 + i % 3 * 200), 35.0)))
   chilly = leg_with([summer], List.filled(4, tea(200.0, 10.0)))
   trip = with_margin(trip_with([large], 0, [warm, warm, chilly]), 12)
-  expect rank(trip, best_draft(trip, 4)).0 == (0, 0, 0, 0)
+  expect rank(trip, best_draft(trip, 4)).losses == Losses {}
 }
 
 // One of her own canisters, as it is in the entered weather and in the cold spell.
@@ -469,12 +473,12 @@ fn count_unlit(trip: Trip, own: [Canister], on_sale: [Canister], meals: [Meal]) 
 
 // Does as `fewest_unlit` does, but through a cold spell too.
 fn fewest_losses(trip: Trip, own: [Own], leg: Size, at: Size) -> Losses {
-  meals = trip.legs.get(leg)?.meals else return (0, 0, 0, 0)
+  meals = trip.legs.get(leg)?.meals else return Losses {}
   on_sale = trip.kinds_sold_by(leg).map(kind => full(kind))
   if at == meals.size {
     var losses = fewest_losses(trip, own, leg + 1, 0)
-    losses.2 += count_unlit(trip, own.map(one => one.entered), on_sale, meals)
-    losses.3 += count_unlit(
+    losses.unlit += count_unlit(trip, own.map(one => one.entered), on_sale, meals)
+    losses.cold_unlit += count_unlit(
       trip,
       own.map(one => one.cold),
       on_sale,
@@ -501,14 +505,14 @@ fn fewest_losses(trip: Trip, own: [Own], leg: Size, at: Size) -> Losses {
     }
 
     var losses = fewest_losses(trip, after, leg, at + 1)
-    if not is_safe { losses.1 += 1 }
+    if not is_safe { losses.at_risk += 1 }
     choices.push(losses)
   }
 
   is_bought = on_sale.any(new => cooks(new, meal))
   if is_bought or choices.is_empty() {
     var losses = fewest_losses(trip, own, leg, at + 1)
-    if is_bought { losses.1 += 1 } else { losses.0 += 1 }
+    if is_bought { losses.at_risk += 1 } else { losses.missed += 1 }
     choices.push(losses)
   }
 
@@ -521,7 +525,7 @@ test "meals come before risk, and that before the reserve, even in a narrow sear
   // The warm spells have no margin, since the model branches on each meal that could be at risk.
   trip = with_warm_spells(with_random_margins(random_trip(seed, 3, 2), seed), seed)
   own = trip.pack.slots.map(slot => Own { entered: slot.canister, cold: slot.canister })
-  expect rank(trip, best_draft(trip, 2)).0 == fewest_losses(trip, own, 0, 0)
+  expect rank(trip, best_draft(trip, 2)).losses == fewest_losses(trip, own, 0, 0)
 }
 
 test "a booked canister takes meals out of risk, for as long as it can keep its booking" {
@@ -530,7 +534,7 @@ test "a booked canister takes meals out of risk, for as long as it can keep its 
   start = Draft.booked_where(trip, best_draft(trip, 2), id => needs_own_gas(trip, id))
   expect start.held[0].booked == [MealId { leg: 0, meal: 20 }]
   rationed = ration(trip, start, :reserve_that_lights)
-  expect rationed.missed == 0 and rationed.held[0].meals.size > 1
+  expect rationed.losses.missed == 0 and rationed.held[0].meals.size > 1
   one_more = [MealId { leg: 0, meal: 0 }] + rationed.held[0].meals
   expect not cooks_all(trip, winter, full(winter).gas, one_more)
 }
@@ -547,6 +551,6 @@ test "the last resort costs no meal, and is borne out" (seed: u64) {
   trip = with_random_margins(random_trip(seed, 3, 4), seed)
   usual = usual_draft(trip.without_margin(), 2)
   guarded = complete(trip, Draft.repeating(trip, usual), :reserve_that_lights, 2)
-  expect rank(trip, guarded).0 <= rank(trip, usual).0
+  expect rank(trip, guarded).losses <= rank(trip, usual).losses
   expect_borne_out(trip, guarded)
 }
