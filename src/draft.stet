@@ -4,6 +4,7 @@
 // for carrying it here, from the stop that sold it or from the last leg that it was carried on. A
 // canister that's never needed again turns out to have been left at the next stop.
 import ./canister { Canister }
+import ./demand { MealId }
 import ./forecast { LegPlan }
 import ./gas { Gas }
 import ./meal { Weather }
@@ -14,7 +15,6 @@ const micrograms_per_level = 10_000_000
 
 pub data Purchase { leg: Size, position: Size }
 pub type Source = packed(Size) | bought(Purchase)
-pub data MealId { leg: Size, meal: Size }
 
 // Each of these counts meals. They're compared in this order, and they all come ahead of weight.
 pub data Losses {

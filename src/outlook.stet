@@ -3,22 +3,19 @@
 import parallel
 import ./burn { Gear, simulate_burn }
 import ./canister { Canister }
-import ./draft { MealId }
+import ./demand { Demand, MealId }
 import ./gas { to_grams }
-import ./meal { Meal, Weather }
+import ./meal { Meal }
 
 // A canister is tried at this many levels, from where it is now down to nearly empty.
 const levels = 64
-
-// A meal that only her own gas can cook, when it has the air of `weather`.
-pub data Demand { id: MealId, meal: Meal, weather: Weather }
 
 // `stranded_g` has what's still in each canister once it's too weak for the meal.
 type Reach { id: MealId, stranded_g: List<F64> }
 
 pub type Outlook { reaches: List<Reach> }
 
-// The demands are in the order of the hike.
+// The demands are those that only her own gas can cook, in the order of the hike.
 pub fn Outlook.new(gear: Gear, canisters: [Canister], demands: [Demand]) -> Outlook {
   first = demands.first() else return Outlook { reaches: [] }
   courses = canisters.map(canister => burned_down(gear, canister, first.meal))

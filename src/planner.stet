@@ -6,11 +6,13 @@ import parallel
 import ./burn { Gear, simulate_burn }
 import ./canister { Canister }
 import ./cold_spell { follow_cold_spell }
-import ./draft { Draft, Held, Losses, MealId, offers }
+import ./demand { Demand, MealId, demands_on_leg }
+import ./draft { Draft, Held, Losses, offers }
 import ./forecast { LegPlan, follow }
 import ./gas { Gas, to_grams }
+import ./goals { Aim, LightingGoals, lighting_goals }
 import ./meal { Meal, Weather }
-import ./outlook { Demand, Outlook }
+import ./outlook { Outlook }
 import ./reserve { reserve_lights }
 import ./trip { Trip }
 
@@ -19,8 +21,6 @@ const beam_width = 256
 // This many drafts that carry much the same canisters go ahead of the rest, so that one choice of
 // canisters can't crowd out all the others.
 const drafts_per_load = 2
-
-type Aim = any_reserve | reserve_that_lights
 
 // How the search tells which of two drafts has the better gas left. `pressure` holds each fuel's
 // vapor pressure. An `outlook` only knows her own canisters, so it's just for a ration.
@@ -36,12 +36,6 @@ type Stage {
   yardstick: read Yardstick,
   width: Int,
 }
-
-// The reserve is meant to light for this meal, which has the air of `weather`.
-data Goal { meal: Meal, weather: Weather }
-
-// A leg's goals, by where the gas for them can come from.
-data LightingGoals { from_shop: List<Goal> = [], from_pack: List<Goal> = [] }
 
 fn Stage.new(trip: Trip, leg: Size, aim: Aim, yardstick: Yardstick, width: Int) -> Stage {
   on_sale = offers(trip, leg)
@@ -59,28 +53,6 @@ fn Stage.new(trip: Trip, leg: Size, aim: Aim, yardstick: Yardstick, width: Int) 
     yardstick,
     width,
   }
-}
-
-// Burning only weakens a canister, so this leaves out a meal that's too cold both for the shops'
-// gas and for the pack that she starts with.
-fn lighting_goals(trip: Trip, leg: Size) -> LightingGoals {
-  on_sale = offers(trip, leg)
-  meals = trip.legs[leg].meals
-  var wanted = meals.map(meal => Goal { meal, weather: :entered })
-  if trip.has_margin {
-    wanted.append(meals.map(meal => Goal { meal: meal.in_cold_spell(), weather: :cold }))
-  }
-
-  var goals = LightingGoals {}
-  for goal in wanted {
-    if on_sale.any(offer => trip.gear.lights_for(offer.canister, goal.meal)) {
-      goals.from_shop.push(goal)
-    } else if reserve_lights(trip.gear, trip.pack, goal.meal) {
-      goals.from_pack.push(goal)
-    }
-  }
-
-  goals
 }
 
 pub fn plan(trip: Trip) -> List<LegPlan> { best_draft(trip, beam_width).to_plans(trip) }
@@ -225,17 +197,10 @@ fn ration(trip: Trip, start: Draft, aim: Aim, usual: Draft? = none) -> Draft {
 fn demands_on_own_gas(trip: Trip) -> List<Demand> {
   var demands = List<Demand>()
   for leg in 0..trip.legs.size {
-    var wanted = List<Demand>()
-    for i, meal in trip.legs[leg].meals {
-      id = MealId { leg, meal: i }
-      wanted.push(Demand { id, meal, weather: :entered })
-      if trip.has_margin {
-        wanted.push(Demand { id, meal: meal.in_cold_spell(), weather: :cold })
-      }
-    }
-
     on_sale = offers(trip, leg)
-    demands.append(wanted.filter(demand => not any_cooks(trip.gear, on_sale, demand.meal)))
+    for demand in demands_on_leg(trip, leg) {
+      if not any_cooks(trip.gear, on_sale, demand.meal) { demands.push(demand) }
+    }
   }
 
   demands
@@ -487,12 +452,12 @@ fn Stage.for_each_choice(
   }
 }
 
-fn Stage.lights_for(self, held: Held, goal: Goal) -> Bool {
+fn Stage.lights_for(self, held: Held, goal: Demand) -> Bool {
   @trip.gear.lights_for(held.canister_in(goal.weather), goal.meal)
 }
 
 // Says whether the goal would be met, if the draft carried all that it holds.
-fn Stage.holds_reserve_for(self, draft: Draft, goal: Goal) -> Bool {
+fn Stage.holds_reserve_for(self, draft: Draft, goal: Demand) -> Bool {
   draft.gas_where(goal.weather, held => @lights_for(held, goal)) >= @trip.pack.reserve
 }
 
@@ -529,14 +494,14 @@ fn Stage.save_reserve(self, edit rationed: Draft) {
 }
 
 // Returns how much more gas that lights the draft has to carry, to meet the goal.
-fn Stage.lacks_for(self, draft: Draft, goal: Goal) -> Int {
+fn Stage.lacks_for(self, draft: Draft, goal: Demand) -> Int {
   carried =
     draft.gas_where(goal.weather, held => held.is_carried_on(@leg) and @lights_for(held, goal))
   max(@trip.pack.reserve - carried, 0)
 }
 
 // Returns a goal that isn't met, but would be with more canisters.
-fn Stage.open_goal(self, draft: Draft) -> read Goal? {
+fn Stage.open_goal(self, draft: Draft) -> read Demand? {
   @goals.from_shop.first_where(goal => @lacks_for(draft, goal) > 0)
     else @goals.from_pack.first_where(
       goal => @lacks_for(draft, goal) > 0 and @holds_reserve_for(draft, goal)
