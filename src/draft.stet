@@ -3,6 +3,7 @@
 // A draft decides what to carry in hindsight. When a meal needs a canister, the draft is charged
 // for carrying it here, from the stop that sold it or from the last leg that it was carried on. A
 // canister that's never needed again turns out to have been left at the next stop.
+import ./booking { Booking }
 import ./canister { Canister }
 import ./demand { MealId }
 import ./forecast { LegPlan }
@@ -31,9 +32,8 @@ pub data Held {
   cold: Canister? = none,  // Once it's been lit in a cold spell, this has that spell's gas.
   source: Source,
   next_leg: Size,  // This is the first leg that it hasn't been carried on.
-  meals: List<MealId> = [],
-  booked: List<MealId> = [],  // It's saved for these meals, and cooks no other until they're done.
-  free_from_leg: Size = 0,    // Before this leg, what those meals leave is saved for the reserve.
+  cooked: List<MealId> = [],
+  booking: Booking = Booking {},  // A meal is taken off this once it's cooked.
 }
 
 // Drafts branch often, so they share their canisters.
@@ -56,14 +56,6 @@ pub fn Held.canister_in(self, weather: Weather) -> read Canister {
 }
 
 pub fn Held.is_carried_on(self, leg: Size) -> Bool { @next_leg > leg }
-
-// Says whether it may cook a meal that it isn't booked for.
-pub fn Held.is_free_on(self, leg: Size) -> Bool { @booked.is_empty() and leg >= @free_from_leg }
-
-// Says whether a ration needs it on a later leg, for a meal or for the reserve.
-pub fn Held.is_saved_past(self, leg: Size) -> Bool {
-  @free_from_leg > leg or @meals.any(id => id.leg > leg)
-}
 
 // Returns the gram-days that it would add to carry this to the end of `leg`.
 pub fn Held.cost_to_carry(self, trip: Trip, leg: Size) -> Int {
@@ -88,7 +80,8 @@ pub fn offers(trip: Trip, leg: Size) -> List<Held> {
   by_kind.values()
 }
 
-pub fn Draft.new(trip: Trip) -> Draft {
+// Starts a draft with her usable canisters. Any `bookings` are for those, in the order of her pack.
+pub fn Draft.new(trip: Trip, bookings: [Booking] = []) -> Draft {
   var draft = Draft { held: [], retired: Frozen.of([]), leg_ends: Frozen.of([]) }
   for at, slot in trip.pack.slots {
     if slot.status is not :usable { continue }
@@ -98,53 +91,20 @@ pub fn Draft.new(trip: Trip) -> Draft {
     if trip.legs[0].stop is none { draft.carry(trip, 0, draft.held.size - 1) }
   }
 
-  draft
-}
-
-// Returns a new draft in which each of her canisters is booked for what it does in `rationed`.
-pub fn Draft.booked_as(trip: Trip, rationed: Draft) -> Draft {
-  var draft = Draft(trip)
-  for index, held in rationed.held { draft.book(index, held.meals, held.free_from_leg) }
+  for index, booking in bookings { draft.held[index].edit_value(held => held.booking = booking) }
 
   draft
 }
 
-// Returns a new draft in which each of her canisters cooks just what it does in `finished`, for as
-// long as it's carried there.
-pub fn Draft.repeating(trip: Trip, finished: Draft) -> Draft {
-  var draft = Draft(trip)
-  for held in finished.retired.value + finished.held {
-    index = draft.held.find_where(packed => packed.source == held.source) else continue
-    draft.book(index, held.meals, held.next_leg)
-  }
-
-  draft
-}
-
-// Returns a new draft in which each of her canisters is booked for those of its meals in `finished`
-// that `needs_it`.
-pub fn Draft.booked_where(trip: Trip, finished: Draft, needs_it: fn(MealId) -> Bool) -> Draft {
-  var draft = Draft(trip)
-  for index, held in Draft.repeating(trip, finished).held {
-    draft.book(index, held.booked.filter(needs_it), 0)
-  }
-
-  draft
-}
-
-fn Draft.book(edit self, index: Size, meals: [MealId], free_from_leg: Size) {
-  @held[index].edit_value(held => {
-    held.booked = meals
-    held.free_from_leg = free_from_leg
+// Returns the bookings with which each of her canisters would cook just what it does in this
+// finished draft, for as long as it's carried here.
+pub fn Draft.bookings_to_repeat(self, trip: Trip) -> List<Booking> {
+  canisters = @retired.value + @held
+  Draft(trip).held.map(packed => {
+    held = canisters.first_where(held => held.source == packed.source)
+      else panic("a draft keeps track of each of her canisters")
+    Booking { meals: held.cooked, free_from_leg: held.next_leg }
   })
-}
-
-pub fn Draft.save(edit self, source: Source, free_from_leg: Size) {
-  for edit held in @held {
-    if held.source == source {
-      held.edit_value(saved => saved.free_from_leg = free_from_leg)
-    }
-  }
 }
 
 pub fn Draft.with_meal_missed(take self) -> Draft {
@@ -158,7 +118,7 @@ pub fn Draft.with_meal_at_risk(take self) -> Draft {
 }
 
 pub fn Draft.has_booking(self, meal: MealId) -> Bool {
-  @held.any(held => held.booked.first() == meal)
+  @held.any(held => held.booking.is_next(meal))
 }
 
 pub fn Draft.gas_where(self, weather: Weather, counts: fn(Held) -> Bool) -> Int {
@@ -187,7 +147,7 @@ pub fn Draft.carry(edit self, trip: Trip, leg: Size, index: Size) {
 // it counts toward this leg's reserve.
 pub fn Draft.carry_saved(edit self, trip: Trip, leg: Size) {
   for index in 0..@held.size {
-    if not @held[index].is_free_on(leg + 1) { @carry(trip, leg, index) }
+    if not @held[index].booking.is_free_on(leg + 1) { @carry(trip, leg, index) }
   }
 }
 
@@ -201,8 +161,8 @@ pub fn Draft.buy(edit self, offer: Held) -> Size {
 pub fn Draft.cook(edit self, index: Size, meal: MealId, left: Gas) {
   @held[index].edit_value(held => {
     held.canister.gas = left
-    held.meals.push(meal)
-    held.booked.retain(booked => booked != meal)
+    held.cooked.push(meal)
+    held.booking.meals.retain(booked => booked != meal)
   })
 }
 
@@ -247,7 +207,7 @@ pub fn Draft.to_plans(self, trip: Trip) -> List<LegPlan> {
       }
     }
 
-    for id in held.meals { plans[id.leg].suggestions[id.meal] = slot }
+    for id in held.cooked { plans[id.leg].suggestions[id.meal] = slot }
     if held.next_leg < plans.size { plans[held.next_leg].leave.push(slot) }
   }
 

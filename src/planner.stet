@@ -3,6 +3,7 @@
 // least, then buys the fewest canisters. It's a beam search: each meal branches every draft, and
 // the most promising are kept.
 import parallel
+import ./booking { Booking }
 import ./burn { Gear, simulate_burn }
 import ./canister { Canister }
 import ./cold_spell { follow_cold_spell }
@@ -80,7 +81,7 @@ fn best_draft(trip: Trip, width: Int) -> Draft {
 
   // As a last resort, she uses her own gas as usual, and only her purchases guard against the cold.
   if rank(trip, guarded).losses > usual_rank.losses {
-    guarded = complete(trip, Draft.repeating(trip, usual), :reserve_that_lights, width)
+    guarded = complete(trip, usual.bookings_to_repeat(trip), :reserve_that_lights, width)
   }
 
   if rank(trip, guarded) < usual_rank { guarded } else { usual }
@@ -100,7 +101,7 @@ fn usual_draft(trip: Trip, width: Int) -> Draft {
   // If that did worse, she can use her own gas as at first, and still buy a reserve that lights.
   first_rank = rank(trip, first)
   if rank(trip, second).losses > first_rank.losses {
-    second = complete(trip, Draft.repeating(trip, first), :reserve_that_lights, width)
+    second = complete(trip, first.bookings_to_repeat(trip), :reserve_that_lights, width)
   }
 
   if rank(trip, second) < first_rank { second } else { first }
@@ -138,19 +139,15 @@ fn rank(trip: Trip, draft: Draft) -> Rank {
 // else can cook, or light for. If that costs a meal or a goal, this searches again with them booked
 // for those meals. If the trip has a margin, `usual` is its draft with none.
 fn search(trip: Trip, aim: Aim, width: Int, usual: Draft? = none) -> Draft {
-  lightest = complete(trip, Draft(trip), aim, width)
+  lightest = complete(trip, [], aim, width)
 
   // It only learns late what she has to carry for a goal, and may have bought gas in the meantime.
   may_be_heavy = aim is :reserve_that_lights and reserve_needs_own_gas(trip)
   if lightest.losses == Losses {} and not may_be_heavy { return lightest }
-  rationed = ration(trip, Draft(trip), aim, usual)
+  rationed = ration(trip, aim, usual)
   if lightest.losses <= rationed.losses and not may_be_heavy { return lightest }
-  booked = complete(trip, Draft.booked_as(trip, rationed), aim, width)
+  booked = complete(trip, rationed.bookings, aim, width)
   if rank(trip, booked) < rank(trip, lightest) { booked } else { lightest }
-}
-
-fn needs_own_gas(trip: Trip, id: MealId) -> Bool {
-  not any_cooks(trip.gear, offers(trip, id.leg), trip.legs[id.leg].meals[id.meal])
 }
 
 // Says whether she can buy gas by some leg, but only her own would meet one of its goals.
@@ -164,9 +161,9 @@ fn any_cooks(gear: Gear, choices: [Held], meal: Meal) -> Bool {
   choices.any(held => gas_after(gear, held.canister, meal) is not none)
 }
 
-fn complete(trip: Trip, take start: Draft, aim: Aim, width: Int) -> Draft {
+fn complete(trip: Trip, bookings: [Booking], aim: Aim, width: Int) -> Draft {
   yardstick = Yardstick.pressure(coldest_pressures(trip))
-  var drafts: List<Draft> = [start]
+  var drafts: List<Draft> = [Draft(trip, bookings)]
   for leg in 0..trip.legs.size {
     stage = Stage(trip, leg, aim, yardstick, width)
     for edit draft in drafts {
@@ -182,15 +179,19 @@ fn complete(trip: Trip, take start: Draft, aim: Aim, width: Int) -> Draft {
   drafts[0]
 }
 
+// There's a booking for each of her usable canisters. `losses` is what she'd still lose with them.
+data Ration { bookings: List<Booking>, losses: Losses }
+
 // Shares her own canisters among just the meals that no new one can cook without risk.
-fn ration(trip: Trip, start: Draft, aim: Aim, usual: Draft? = none) -> Draft {
-  by_pressure = ration_by(trip, start, aim, usual, :pressure(coldest_pressures(trip)))
+fn ration(trip: Trip, aim: Aim, usual: Draft? = none) -> Ration {
+  by_pressure = ration_by(trip, aim, usual, :pressure(coldest_pressures(trip)))
+  own = Draft(trip).held.map(held => held.value)
   demands = demands_on_own_gas(trip)
-  if by_pressure.losses <= least_losses(trip.gear, start, demands) { return by_pressure }
+  if by_pressure.losses <= least_losses(trip.gear, own, demands) { return by_pressure }
 
   // That may have kept gas that starts strong and soon fades, and burned the gas that would last.
-  outlook = Outlook(trip.gear, start.held.map(held => held.canister), demands)
-  by_outlook = ration_by(trip, start, aim, usual, :outlook(outlook))
+  outlook = Outlook(trip.gear, own.map(held => held.canister), demands)
+  by_outlook = ration_by(trip, aim, usual, :outlook(outlook))
   if by_outlook.losses < by_pressure.losses { by_outlook } else { by_pressure }
 }
 
@@ -207,28 +208,37 @@ fn demands_on_own_gas(trip: Trip) -> List<Demand> {
 }
 
 // Counts the meals that are missed or at risk even if her canisters are saved just for them.
-fn least_losses(gear: Gear, start: Draft, demands: [Demand]) -> Losses {
-  own = start.held.map(held => held.value)
+fn least_losses(gear: Gear, own: [Held], demands: [Demand]) -> Losses {
   hopeless = demands.filter(demand => not any_cooks(gear, own, demand.meal))
   missed = hopeless.count(demand => demand.weather is :entered)
   lost = Set.of(hopeless.map(demand => demand.id)).size
   Losses { missed, at_risk: lost - missed }
 }
 
-fn ration_by(trip: Trip, start: Draft, aim: Aim, usual: Draft?, yardstick: Yardstick) -> Draft {
-  rationed = share_out(trip, start, aim, yardstick)
+fn ration_by(trip: Trip, aim: Aim, usual: Draft?, yardstick: Yardstick) -> Ration {
+  rationed = share_out(trip, [], aim, yardstick)
 
   // Meals at risk can use up her gas too, so those that nothing else can cook may have to go first.
   if usual is some(known) and rationed.losses.missed > known.losses.missed {
-    booked = Draft.booked_where(trip, known, id => needs_own_gas(trip, id))
-    return share_out(trip, booked, aim, yardstick)
+    return share_out(trip, essential_bookings(trip, known), aim, yardstick)
   }
 
   rationed
 }
 
+// Books each of her canisters for those of its meals in `usual` that no new one can cook.
+fn essential_bookings(trip: Trip, usual: Draft) -> List<Booking> {
+  usual.bookings_to_repeat(trip)
+    .map(booking => Booking { meals: booking.meals.filter(id => needs_own_gas(trip, id)) })
+}
+
+fn needs_own_gas(trip: Trip, id: MealId) -> Bool {
+  not any_cooks(trip.gear, offers(trip, id.leg), trip.legs[id.leg].meals[id.meal])
+}
+
 // Her canisters are all carried to the end, so that weight plays no part.
-fn share_out(trip: Trip, take start: Draft, aim: Aim, yardstick: Yardstick) -> Draft {
+fn share_out(trip: Trip, booked_first: [Booking], aim: Aim, yardstick: Yardstick) -> Ration {
+  var start = Draft(trip, booked_first)
   for index in 0..start.held.size { start.carry(trip, trip.legs.size - 1, index) }
 
   var drafts: List<Draft> = [start]
@@ -251,12 +261,14 @@ fn share_out(trip: Trip, take start: Draft, aim: Aim, yardstick: Yardstick) -> D
   }
 
   // This goes backward, since what's saved for a later leg is also there for the earlier ones.
-  var best = drafts[0]
+  best = drafts[0]
+  var bookings = best.held.map(held => Booking { meals: held.cooked })
   for leg in reverse 0..trip.legs.size {
-    Stage(trip, leg, aim, yardstick, beam_width).save_reserve(edit best)
+    at_end = Draft { ..best, held: best.leg_ends[leg] }
+    save_reserve(Stage(trip, leg, aim, yardstick, beam_width), at_end, edit bookings)
   }
 
-  best
+  Ration { bookings, losses: best.losses }
 }
 
 // Returns each fuel's vapor pressure at the hike's coldest meal.
@@ -286,7 +298,7 @@ fn cooks_all(trip: Trip, kind: Size, gas: Gas, meals: [MealId]) -> Bool {
 
 // A canister is of no more use if it's empty, or if a new one like it would be less to carry.
 fn Stage.is_spent(self, held: Held) -> Bool {
-  if not held.is_free_on(@leg) { return false }
+  if not held.booking.is_free_on(@leg) { return false }
   held.canister.gas.total() == 0 or @offers.any(offer => {
     offer.canister.kind == held.canister.kind
       and offer.cost_to_carry(@trip, @leg) < held.cost_to_carry(@trip, @leg)
@@ -313,8 +325,8 @@ fn Stage.serve(self, drafts: [Draft], meal: Size) -> List<Draft> {
   for draft in drafts {
     is_booked = draft.has_booking(id)
     var ways = @ways_to_cook(draft, id, trials, held => {
-      if is_booked { return held.booked.first() == id }
-      held.is_free_on(@leg) and (not can_buy_safety or trials.cooks_in_cold(held))
+      if is_booked { return held.booking.is_next(id) }
+      held.booking.is_free_on(@leg) and (not can_buy_safety or trials.cooks_in_cold(held))
     })
 
     // No meal is skipped to keep a booking.
@@ -336,9 +348,9 @@ fn Stage.protect(self, drafts: [Draft], meal: Size) -> List<Draft> {
   for draft in drafts {
     ways = @ways_to_cook(draft, id, trials, held => {
       if not trials.cooks_in_cold(held) { return false }
-      held.booked.is_empty() or has_enough.get_or_insert_by(held, () => {
+      held.booking.meals.is_empty() or has_enough.get_or_insert_by(held, () => {
         gas = trials.entered.get(held.canister) else return false
-        cooks_all(@trip, held.canister.kind, gas, held.booked)
+        cooks_all(@trip, held.canister.kind, gas, held.booking.meals)
       })
     })
 
@@ -472,23 +484,24 @@ fn Stage.count_lost_goals(self, edit draft: Draft) {
   }
 }
 
-// Saves just enough of her canisters for the goals that a finished ration meets on this leg. The
-// rest stay free to cook, or she'd leave them behind and buy weaker gas in their place.
-fn Stage.save_reserve(self, edit rationed: Draft) {
-  var saved = Draft { ..rationed, held: rationed.leg_ends[@leg] }
-  met = @goals.from_pack.filter(goal => @holds_reserve_for(saved, goal))
+// Saves just enough of her canisters for the goals that they meet, as they are `at_end` of the leg.
+// The rest stay free to cook, or she'd leave them behind and buy weaker gas in their place.
+fn save_reserve(stage: Stage, at_end: Draft, edit bookings: List<Booking>) {
+  met = stage.goals.from_pack.filter(goal => stage.holds_reserve_for(at_end, goal))
 
-  // It's best to free those that aren't booked, and of those the ones with the most gas.
-  in_order = rationed.held
-    .filter(held => not held.is_saved_past(@leg))
-    .sorted_by(held => (not held.meals.is_empty(), -held.canister.gas.total()))
-  for held in in_order {
+  // It's best to free those that have no meals, and of those the ones with the most gas.
+  in_order = List
+    .filled_by(bookings.size, i => Size(i))
+    .filter(i => not bookings[i].lasts_past(stage.leg))
+    .sorted_by(i => (not bookings[i].meals.is_empty(), -at_end.held[i].canister.gas.total()))
+  var saved = at_end
+  for i in in_order {
     var rest = saved
-    rest.held.retain(other => other.source != held.source)
-    if met.all(goal => @holds_reserve_for(rest, goal)) {
+    rest.held.retain(held => held.source != at_end.held[i].source)
+    if met.all(goal => stage.holds_reserve_for(rest, goal)) {
       saved = rest
     } else {
-      rationed.save(held.source, @leg + 1)
+      bookings[i].free_from_leg = stage.leg + 1
     }
   }
 }

@@ -109,16 +109,14 @@ test "her other winter gas still cooks, if one canister will do as the reserve" 
 test "a ration saves no more for the reserve than it takes" {
   (reserve_g, saved) = each((20, [0, 1, 0]), (150, [0, 0, 1]), (300, [0, 1, 1]), (500, [1, 1, 1]))
   trip = trip_with([large, winter, large], reserve_g, [leg_with([summer], [tea(20_000.0, -5.0)])])
-  expect ration(trip, Draft(trip), :reserve_that_lights).held.map(held => held.free_from_leg)
-    == saved
+  expect ration(trip, :reserve_that_lights).bookings.map(booking => booking.free_from_leg) == saved
 }
 
 test "what's saved for a later leg also serves as an earlier one's reserve" {
   // Only winter gas lights on the second leg, but a large canister would do for the first.
   legs = [-5.0, -20.0].map(air_c => leg_with([summer], [tea(20_000.0, air_c)]))
   trip = trip_with([large, winter], 20, legs)
-  expect ration(trip, Draft(trip), :reserve_that_lights).held.map(held => held.free_from_leg)
-    == [0, 2]
+  expect ration(trip, :reserve_that_lights).bookings.map(booking => booking.free_from_leg) == [0, 2]
 }
 
 test "a draft is charged early for the gas that its reserve will need in order to light" {
@@ -275,8 +273,8 @@ test "no meal is lost to save weight, however narrow the search is" (seed: u64) 
 test "with her canisters booked, it misses no more than the ration, and is borne out" (seed: u64) {
   trip = trip_with_warm_spells(seed)
   aim = each(Aim.all)
-  rationed = ration(trip, Draft(trip), aim)
-  draft = complete(trip, Draft.booked_as(trip, rationed), aim, 2)
+  rationed = ration(trip, aim)
+  draft = complete(trip, rationed.bookings, aim, 2)
   expect (draft.losses.missed, draft.losses.unlit)
     <= (rationed.losses.missed, rationed.losses.unlit)
   expect_borne_out(trip, draft)
@@ -285,7 +283,7 @@ test "with her canisters booked, it misses no more than the ration, and is borne
 test "repeating a draft's use of her canisters loses no meal, and no lit reserve" (seed: u64) {
   trip = trip_with_warm_spells(seed)
   first = search(trip, :any_reserve, 2)
-  second = complete(trip, Draft.repeating(trip, first), :reserve_that_lights, 2)
+  second = complete(trip, first.bookings_to_repeat(trip), :reserve_that_lights, 2)
   losses = rank(trip, second).losses
   expect (losses.missed, losses.unlit) <= (first.losses.missed, rank(trip, first).losses.unlit)
   expect_borne_out(trip, second)
@@ -528,29 +526,38 @@ test "meals come before risk, and that before the reserve, even in a narrow sear
   expect rank(trip, best_draft(trip, 2)).losses == fewest_losses(trip, own, 0, 0)
 }
 
+// Runs the test once with each of the yardsticks that a ration may use.
+fn each_yardstick(trip: Trip) -> Yardstick {
+  if each(true, false) { return :pressure(coldest_pressures(trip)) }
+  own = Draft(trip).held.map(held => held.canister)
+  :outlook(Outlook(trip.gear, own, demands_on_own_gas(trip)))
+}
+
 test "a booked canister takes meals out of risk, for as long as it can keep its booking" {
   legs = [leg_with([summer], List.filled(20, tea(300.0, 14.0)) + [tea(300.0, -5.0)])]
   trip = with_margin(trip_with([winter], 0, legs), 8)
-  start = Draft.booked_where(trip, best_draft(trip, 2), id => needs_own_gas(trip, id))
-  expect start.held[0].booked == [MealId { leg: 0, meal: 20 }]
-  rationed = ration(trip, start, :reserve_that_lights)
-  expect rationed.losses.missed == 0 and rationed.held[0].meals.size > 1
-  one_more = [MealId { leg: 0, meal: 0 }] + rationed.held[0].meals
+  essential = essential_bookings(trip, best_draft(trip, 2))
+  expect essential[0].meals == [MealId { leg: 0, meal: 20 }]
+  rationed = share_out(trip, essential, :reserve_that_lights, each_yardstick(trip))
+  expect rationed.losses.missed == 0 and rationed.bookings[0].meals.size > 1
+  one_more = [MealId { leg: 0, meal: 0 }] + rationed.bookings[0].meals
   expect not cooks_all(trip, winter, full(winter).gas, one_more)
 }
 
 test "a ration that starts with some of the usual bookings is borne out" (seed: u64) {
   trip = with_warm_spells(with_random_margins(random_trip(seed, 3, 2), seed), seed)
   usual = usual_draft(trip.without_margin(), 2)
-  start = Draft.booked_where(trip, usual, id => id.leg > 0 and needs_own_gas(trip, id))
-  rationed = ration(trip, start, :reserve_that_lights)
-  expect_borne_out(trip, complete(trip, Draft.booked_as(trip, rationed), :reserve_that_lights, 2))
+  later = essential_bookings(trip, usual)
+    .map(booking => Booking { meals: booking.meals.filter(id => id.leg > 0) })
+
+  rationed = share_out(trip, later, :reserve_that_lights, each_yardstick(trip))
+  expect_borne_out(trip, complete(trip, rationed.bookings, :reserve_that_lights, 2))
 }
 
 test "the last resort costs no meal, and is borne out" (seed: u64) {
   trip = with_random_margins(random_trip(seed, 3, 4), seed)
   usual = usual_draft(trip.without_margin(), 2)
-  guarded = complete(trip, Draft.repeating(trip, usual), :reserve_that_lights, 2)
+  guarded = complete(trip, usual.bookings_to_repeat(trip), :reserve_that_lights, 2)
   expect rank(trip, guarded).losses <= rank(trip, usual).losses
   expect_borne_out(trip, guarded)
 }
