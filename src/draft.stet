@@ -46,9 +46,6 @@ pub data Draft {
 
   // The leg has to end with this much cold-spell gas, or a meal that counts as safe burned reserve.
   cold_floor: Int = 0,
-
-  // A ration records what it holds at the end of each leg.
-  leg_ends: Frozen<List<List<Frozen<Held>>>>,
 }
 
 pub fn Held.canister_in(self, weather: Weather) -> read Canister {
@@ -82,7 +79,7 @@ pub fn offers(trip: Trip, leg: Size) -> List<Held> {
 
 // Starts a draft with her usable canisters. Any `bookings` are for those, in the order of her pack.
 pub fn Draft.new(trip: Trip, bookings: [Booking] = []) -> Draft {
-  var draft = Draft { held: [], retired: Frozen.of([]), leg_ends: Frozen.of([]) }
+  var draft = Draft { held: [], retired: Frozen.of([]) }
   for at, slot in trip.pack.slots {
     if slot.status is not :usable { continue }
     draft.held.push(Frozen.of(Held { canister: slot.canister, source: :packed(at), next_leg: 0 }))

@@ -32,7 +32,7 @@ type Stage {
   trip: read Trip,
   leg: Size,
   offers: List<Held>,
-  has_passed_shop: Bool,
+  can_buy_reserve: Bool,  // She has passed a shop, so `cover_reserve` can make it up in hindsight.
   goals: LightingGoals,
   yardstick: read Yardstick,
   width: Int,
@@ -48,13 +48,17 @@ fn Stage.new(trip: Trip, leg: Size, aim: Aim, yardstick: Yardstick, width: Int) 
   Stage {
     trip,
     leg,
-    has_passed_shop: not on_sale.is_empty(),
+    can_buy_reserve: not on_sale.is_empty(),
     offers: on_sale,
     goals,
     yardstick,
     width,
   }
 }
+
+// Returns a stage on which no draft buys a canister. It keeps `can_buy_reserve`, since a ration
+// only books her own gas, and the search that follows those bookings does buy the reserve.
+fn Stage.without_offers(take self) -> Stage { Stage { ..self, offers: [] } }
 
 pub fn plan(trip: Trip) -> List<LegPlan> { best_draft(trip, beam_width).to_plans(trip) }
 
@@ -236,15 +240,17 @@ fn needs_own_gas(trip: Trip, id: MealId) -> Bool {
   not any_cooks(trip.gear, offers(trip, id.leg), trip.legs[id.leg].meals[id.meal])
 }
 
-// Her canisters are all carried to the end, so that weight plays no part.
+// Runs the beam search on her own canisters alone. It skips each meal that a new canister can cook
+// without risk.
 fn share_out(trip: Trip, booked_first: [Booking], aim: Aim, yardstick: Yardstick) -> Ration {
+  // Her canisters are all carried to the end, so that weight plays no part.
   var start = Draft(trip, booked_first)
   for index in 0..start.held.size { start.carry(trip, trip.legs.size - 1, index) }
 
-  var drafts: List<Draft> = [start]
+  var drafts: List<Draft> = [start], stages = List<Stage>()
   for leg in 0..trip.legs.size {
     shops = Stage(trip, leg, aim, yardstick, beam_width)
-    stage = Stage { ..shops, offers: [] }
+    stage = shops.without_offers()
     for i, meal in trip.legs[leg].meals {
       new = shops.try_each_canister([], meal)
       if new.entered.is_empty() {
@@ -254,21 +260,42 @@ fn share_out(trip: Trip, booked_first: [Booking], aim: Aim, yardstick: Yardstick
       }
     }
 
-    for edit draft in drafts {
-      stage.count_lost_goals(edit draft)
-      draft.leg_ends.edit_value(ends => ends.push(draft.held))
-    }
+    for edit draft in drafts { stage.count_lost_goals(edit draft) }
+    stages.push(stage)
   }
+
+  Ration { bookings: bookings_for(trip, stages, drafts[0]), losses: drafts[0].losses }
+}
+
+// Books each of her canisters for the meals that it cooks in `best`, and for the goals it meets.
+fn bookings_for(trip: Trip, stages: [Stage], best: Draft) -> List<Booking> {
+  var bookings = best.held.map(held => Booking { meals: held.cooked })
+  if stages.all(stage => stage.goals.from_pack.is_empty()) { return bookings }
 
   // This goes backward, since what's saved for a later leg is also there for the earlier ones.
-  best = drafts[0]
-  var bookings = best.held.map(held => Booking { meals: held.cooked })
-  for leg in reverse 0..trip.legs.size {
-    at_end = Draft { ..best, held: best.leg_ends[leg] }
-    save_reserve(Stage(trip, leg, aim, yardstick, beam_width), at_end, edit bookings)
+  for leg, at_end in reverse leg_ends(trip, stages, best) {
+    save_reserve(stages[leg], at_end, edit bookings)
   }
 
-  Ration { bookings, losses: best.losses }
+  bookings
+}
+
+// Cooks the meals of `finished` again, to find the gas that it had at the end of each leg.
+fn leg_ends(trip: Trip, stages: [Stage], finished: Draft) -> List<Draft> {
+  var draft = Draft(trip), ends = List<Draft>()
+  for leg, stage in stages {
+    for meal in 0..trip.legs[leg].meals.size {
+      id = MealId { leg, meal }
+      index = finished.held.find_where(held => held.cooked.has(id)) else continue
+      just_that = Draft { ..draft, held: [draft.held[index]] }
+      trials = stage.try_each_canister([just_that], trip.legs[leg].meals[meal])
+      stage.cook(edit draft, index, id, trials)
+    }
+
+    ends.push(draft)
+  }
+
+  ends
 }
 
 // Returns each fuel's vapor pressure at the hike's coldest meal.
@@ -376,14 +403,19 @@ fn Stage.ways_to_cook(
       and trials.entered.get(held.canister) is some(left)
       and @leaves_reserve(draft, :entered, held.canister.gas.total() - left.total()),
     (take branch, index) => {
-      if @trip.has_margin { @follow_in_cold(edit branch, index, trials) }
-      left = trials.entered.get(branch.held[index].canister) else panic("it was chosen for that")
-      branch.cook(index, id, left)
+      @cook(edit branch, index, id, trials)
       branches.push(branch)
     },
   )
 
   branches
+}
+
+// The trials have to show that the canister at `index` can cook the meal.
+fn Stage.cook(self, edit draft: Draft, index: Size, id: MealId, trials: Trials) {
+  if @trip.has_margin { @follow_in_cold(edit draft, index, trials) }
+  left = trials.entered.get(draft.held[index].canister) else panic("it was chosen for that")
+  draft.cook(index, id, left)
 }
 
 fn Stage.follow_in_cold(self, edit draft: Draft, index: Size, trials: Trials) {
@@ -407,7 +439,7 @@ fn Stage.try_each_canister(self, drafts: [Draft], meal: Meal) -> Trials {
 
   cooking = @canisters_where(drafts, :cold, held => entered.has(held.canister))
   cold = burn_each(cooking, one => gas_after(gear, one, meal.in_cold_spell()))
-  doubtful = cooking.filter(one => not (cold.has(one) and @has_passed_shop))
+  doubtful = cooking.filter(one => not (cold.has(one) and @can_buy_reserve))
   Trials { entered, cold, at_risk: burn_each(doubtful, one => simulate_burn(gear, one, meal).left) }
 }
 
@@ -435,9 +467,9 @@ fn burn_each(
   Map.of_pairs(results.filter_map(pair => pair))
 }
 
-// Once there's been a shop, `cover_reserve` can make up the reserve in hindsight.
+// Says whether she can burn this much, and still end the leg with the reserve.
 fn Stage.leaves_reserve(self, draft: Draft, weather: Weather, micrograms: Int) -> Bool {
-  @has_passed_shop or draft.gas_where(weather, _ => true) - micrograms >= @trip.pack.reserve
+  @can_buy_reserve or draft.gas_where(weather, _ => true) - micrograms >= @trip.pack.reserve
 }
 
 // For each suitable canister that's held or on offer, passes `add` a copy of the draft that carries
