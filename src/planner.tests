@@ -1,10 +1,14 @@
-import random
-import ./forecast { Forecast, follow }
+import ./burn { simulate_burn }
+import ./canister { Canister }
+import ./drawn_trips { random_trip, trip_with_warm_spells, with_random_margins, with_warm_spells }
+import ./forecast { Forecast }
+import ./meal { Meal }
 import ./pack { Pack, Slot }
 import ./samples {
   blend, example, full, large, leg_with, sample_gear, summer, tea, trip_with, trip_with_pack,
   usable, winter, with_margin,
 }
+import ./scores { expect_borne_out, score }
 import ./trip { Leg }
 import ./trip_file
 
@@ -106,71 +110,10 @@ test "her other winter gas still cooks, if one canister will do as the reserve" 
   expect gram_days / 29 <= 2620
 }
 
-test "a ration saves no more for the reserve than it takes" {
-  (reserve_g, saved) = each((20, [0, 1, 0]), (150, [0, 0, 1]), (300, [0, 1, 1]), (500, [1, 1, 1]))
-  trip = trip_with([large, winter, large], reserve_g, [leg_with([summer], [tea(20_000.0, -5.0)])])
-  expect ration(trip, :reserve_that_lights).bookings.map(booking => booking.free_from_leg) == saved
-}
-
-test "what's saved for a later leg also serves as an earlier one's reserve" {
-  // Only winter gas lights on the second leg, but a large canister would do for the first.
-  legs = [-5.0, -20.0].map(air_c => leg_with([summer], [tea(20_000.0, air_c)]))
-  trip = trip_with([large, winter], 20, legs)
-  expect ration(trip, :reserve_that_lights).bookings.map(booking => booking.free_from_leg) == [0, 2]
-}
-
 test "a draft is charged early for the gas that its reserve will need in order to light" {
   trip = trip_with([], 50, [leg_with([winter, summer], [tea(500.0, 25.0), tea(500.0, -5.0)])])
   draft = search(trip, :reserve_that_lights, 1)
   expect kinds_bought(follow(trip, draft.to_plans(trip))) == [[winter]]
-}
-
-// Returns the meals that are missed, those for which the reserve wouldn't light, and the gram-days.
-fn score(trip: Trip, forecast: Forecast) -> (Int, Int, Int) {
-  var gram_days = 0
-  for i, leg in forecast.legs {
-    for slot in leg.start.slots {
-      if slot.status is :usable {
-        gram_days += trip.gear.weight_g(slot.canister) * trip.legs[i].days
-      }
-    }
-  }
-
-  (forecast.missed_meals(), forecast.unlit_meals(trip), gram_days)
-}
-
-fn random_trip(seed: u64, leg_count: Int, meal_count: Int) -> Trip {
-  var rng = random.new(seed), legs = List<Leg>(), packed = List<Size>()
-  for _ in 0..rng.below(4) { packed.push(rng.below(3)) }
-  for at in 0..leg_count {
-    var sells = List<Size>(), meals = List<Meal>()
-    for kind in 0..3 {
-      if rng.below(2) == 0 { sells.push(kind) }
-    }
-
-    for _ in 0..meal_count {
-      meals.push(tea(F64(300 + rng.below(1500)), F64(rng.below(40) - 12), rng.below(3500)))
-    }
-
-    legs.push(leg_with(if at == 0 and rng.below(2) == 0 { none } else { sells }, meals))
-  }
-
-  trip_with(packed, rng.below(3) * 35, legs)
-}
-
-fn expect_borne_out(trip: Trip, draft: Draft) {
-  plans = draft.to_plans(trip)
-  forecast = follow(trip, plans)
-  (missed, _, gram_days) = score(trip, forecast)
-  expect (missed, gram_days) == (draft.losses.missed, draft.gram_days)
-  expect follow_cold_spell(trip, forecast).meals_at_risk() == draft.losses.at_risk
-  for i, leg in forecast.legs {
-    expect plans[i].suggestions == leg.outcomes.map(outcome => if outcome is :cooked(chosen) {
-      some(chosen.slot)
-    } else {
-      none
-    })
-  }
 }
 
 test "the forecast bears out what the planner expected" (seed: u64) {
@@ -230,22 +173,6 @@ fn fewest_missed(canisters: [Canister], meals: [PackMeal]) -> Int {
   counts.min() else (1 + fewest_missed(canisters, meals[1..]))
 }
 
-// Makes a trip whose shops tend to lack winter gas, with a warm spell after each of them.
-fn trip_with_warm_spells(seed: u64) -> Trip { with_warm_spells(random_trip(seed, 3, 2), seed) }
-
-fn with_warm_spells(take trip: Trip, seed: u64) -> Trip {
-  var rng = random.new(seed)
-  for edit leg in trip.legs {
-    edit stop = leg.stop else continue
-    if rng.below(4) > 0 { stop.sells = [summer] }
-    if stop.sells.is_empty() { continue }
-    leg.meals = List.filled(rng.below(16), tea(600.0, 25.0)) + leg.meals
-    leg.days = leg.meals.size
-  }
-
-  trip
-}
-
 // Returns the meals that no gas that's been on sale by then can cook.
 fn pack_meals(trip: Trip) -> List<PackMeal> {
   var sold = List<Size>(), meals = List<PackMeal>()
@@ -270,20 +197,10 @@ test "no meal is lost to save weight, however narrow the search is" (seed: u64) 
   expect forecast.missed_meals() <= fewest_missed(packed, pack_meals(trip))
 }
 
-test "with her canisters booked, it misses no more than the ration, and is borne out" (seed: u64) {
-  trip = trip_with_warm_spells(seed)
-  aim = each(Aim.all)
-  rationed = ration(trip, aim)
-  draft = complete(trip, rationed.bookings, aim, 2)
-  expect (draft.losses.missed, draft.losses.unlit)
-    <= (rationed.losses.missed, rationed.losses.unlit)
-  expect_borne_out(trip, draft)
-}
-
 test "repeating a draft's use of her canisters loses no meal, and no lit reserve" (seed: u64) {
   trip = trip_with_warm_spells(seed)
   first = search(trip, :any_reserve, 2)
-  second = complete(trip, first.bookings_to_repeat(trip), :reserve_that_lights, 2)
+  second = beam_search(trip, first.bookings_to_repeat(trip), :reserve_that_lights, 2)
   losses = rank(trip, second).losses
   expect (losses.missed, losses.unlit) <= (first.losses.missed, rank(trip, first).losses.unlit)
   expect_borne_out(trip, second)
@@ -395,22 +312,6 @@ test "more gas is bought, or kept, if colder snow would burn the reserve" {
   trip = with_margin(base, margin)
   expect forecast_for(trip).legs[0].start.slots.count(slot => slot.status is :usable) == carried
   expect meals_at_risk(trip, plan(trip)) == 0
-}
-
-// Gives each meal its own margin, and turns some of the water to snow.
-fn with_random_margins(take trip: Trip, seed: u64) -> Trip {
-  var rng = random.new(~seed)
-  trip.has_margin = true
-  for edit leg in trip.legs {
-    for edit meal in leg.meals {
-      meal.colder_c = rng.below(13)
-      if meal.air_c < 0.0 and rng.below(2) == 0 {
-        meal.snow_to_melt_g = replace(edit meal.water_ml, 0.0)
-      }
-    }
-  }
-
-  trip
 }
 
 test "the cold spell bears out what the planner expected" (seed: u64) {
@@ -526,38 +427,10 @@ test "meals come before risk, and that before the reserve, even in a narrow sear
   expect rank(trip, best_draft(trip, 2)).losses == fewest_losses(trip, own, 0, 0)
 }
 
-// Runs the test once with each of the yardsticks that a ration may use.
-fn each_yardstick(trip: Trip) -> Yardstick {
-  if each(true, false) { return :pressure(coldest_pressures(trip)) }
-  own = Draft(trip).held.map(held => held.canister)
-  :outlook(Outlook(trip.gear, own, demands_on_own_gas(trip)))
-}
-
-test "a booked canister takes meals out of risk, for as long as it can keep its booking" {
-  legs = [leg_with([summer], List.filled(20, tea(300.0, 14.0)) + [tea(300.0, -5.0)])]
-  trip = with_margin(trip_with([winter], 0, legs), 8)
-  essential = essential_bookings(trip, best_draft(trip, 2))
-  expect essential[0].meals == [MealId { leg: 0, meal: 20 }]
-  rationed = share_out(trip, essential, :reserve_that_lights, each_yardstick(trip))
-  expect rationed.losses.missed == 0 and rationed.bookings[0].meals.size > 1
-  one_more = [MealId { leg: 0, meal: 0 }] + rationed.bookings[0].meals
-  expect not cooks_all(trip, winter, full(winter).gas, one_more)
-}
-
-test "a ration that starts with some of the usual bookings is borne out" (seed: u64) {
-  trip = with_warm_spells(with_random_margins(random_trip(seed, 3, 2), seed), seed)
-  usual = usual_draft(trip.without_margin(), 2)
-  later = essential_bookings(trip, usual)
-    .map(booking => Booking { meals: booking.meals.filter(id => id.leg > 0) })
-
-  rationed = share_out(trip, later, :reserve_that_lights, each_yardstick(trip))
-  expect_borne_out(trip, complete(trip, rationed.bookings, :reserve_that_lights, 2))
-}
-
 test "the last resort costs no meal, and is borne out" (seed: u64) {
   trip = with_random_margins(random_trip(seed, 3, 4), seed)
   usual = usual_draft(trip.without_margin(), 2)
-  guarded = complete(trip, usual.bookings_to_repeat(trip), :reserve_that_lights, 2)
+  guarded = beam_search(trip, usual.bookings_to_repeat(trip), :reserve_that_lights, 2)
   expect rank(trip, guarded).losses <= rank(trip, usual).losses
   expect_borne_out(trip, guarded)
 }
