@@ -1,6 +1,14 @@
 // Chooses among whole plans. The best one cooks the most meals, then has the fewest at risk, then
 // has a reserve that lights for the most, in the entered weather and then in the cold spell, then
 // carries the least, then buys the fewest canisters.
+//
+// A trip gets up to three searches, in this order. A later one's plan has to outrank the plan so
+// far, or that one stays.
+// 1. The first has no margin, and will take any reserve.
+// 2. If that reserve wouldn't light where it could, the second aims for one that does.
+// 3. If she has a margin, and a meal is at risk or the reserve wouldn't light, the third has the
+//    same aim with the margin.
+// `search` has the steps of each, and `search_again` has the fallback that 2 and 3 share.
 import ./beam { beam_search, beam_width }
 import ./cold_spell { follow_cold_spell }
 import ./draft { Draft, Losses, offers }
@@ -28,17 +36,9 @@ pub fn best_draft(trip: Trip, width: Int) -> Draft {
   }
 
   if not trip.has_margin { return usual_draft(trip, width) }
-  usual = usual_draft(trip.without_margin(), width)
-  usual_rank = rank(trip, usual)
-  if usual_rank.losses is Losses { at_risk: 0, unlit: 0, cold_unlit: 0, .. } { return usual }
-  var guarded = search(trip, :reserve_that_lights, width, usual)
-
-  // As a last resort, she uses her own gas as usual, and only her purchases guard against the cold.
-  if rank(trip, guarded).losses > usual_rank.losses {
-    guarded = beam_search(trip, usual.bookings_to_repeat(trip), :reserve_that_lights, width)
-  }
-
-  if rank(trip, guarded) < usual_rank { guarded } else { usual }
+  usual = Candidate(trip, usual_draft(trip.without_margin(), width))
+  if usual.rank.losses is Losses { at_risk: 0, unlit: 0, cold_unlit: 0, .. } { return usual.draft }
+  search_again(trip, usual, width).draft
 }
 
 // Aiming for a reserve that lights could crowd out a draft that goes on to cook more. So the first
@@ -50,15 +50,40 @@ fn usual_draft(trip: Trip, width: Int) -> Draft {
 
   first = search(trip, :any_reserve, width)
   if meets_lighting_goals(trip, first) { return first }
-  var second = search(trip, :reserve_that_lights, width)
+  search_again(trip, Candidate(trip, first), width).draft
+}
 
-  // If that did worse, she can use her own gas as at first, and still buy a reserve that lights.
-  first_rank = rank(trip, first)
-  if rank(trip, second).losses > first_rank.losses {
-    second = beam_search(trip, first.bookings_to_repeat(trip), :reserve_that_lights, width)
+// Searches for a reserve that lights, and against any cold spell. The `earlier` draft was made with
+// no margin, and it's returned unless a new one outranks it.
+fn search_again(trip: Trip, take earlier: Candidate, width: Int) -> Candidate {
+  usual = if trip.has_margin { some(earlier.draft) } else { none }
+  var later = Candidate(trip, search(trip, :reserve_that_lights, width, usual))
+
+  // If that lost more, she can use her own gas as before, and only change what she buys.
+  if later.rank.losses > earlier.rank.losses {
+    bookings = earlier.draft.bookings_to_repeat(trip)
+    later = Candidate(trip, beam_search(trip, bookings, :reserve_that_lights, width))
   }
 
-  if rank(trip, second) < first_rank { second } else { first }
+  better_of(earlier, later)
+}
+
+// Makes one of a trip's searches, in up to three steps:
+// 1. The beam search finds the lightest draft.
+// 2. If that loses anything, a ration says what each of her own canisters should be saved for.
+// 3. If the ration loses less, the beam search runs again with her canisters booked that way.
+// If the trip has a margin, `usual` is its draft with none.
+fn search(trip: Trip, aim: Aim, width: Int, usual: Draft? = none) -> Draft {
+  lightest = beam_search(trip, [], aim, width)
+
+  // Step 1 only learns late what she has to carry for a goal, and may have bought gas by then. So
+  // such a trip gets every step, whatever it loses.
+  may_be_heavy = aim is :reserve_that_lights and reserve_needs_own_gas(trip)
+  if lightest.losses == Losses {} and not may_be_heavy { return lightest }
+  ration = Ration(trip, aim, usual)
+  if lightest.losses <= ration.losses and not may_be_heavy { return lightest }
+  booked = beam_search(trip, ration.bookings, aim, width)
+  better_of(Candidate(trip, lightest), Candidate(trip, booked)).draft
 }
 
 fn meets_lighting_goals(trip: Trip, draft: Draft) -> Bool {
@@ -70,6 +95,13 @@ fn meets_lighting_goals(trip: Trip, draft: Draft) -> Bool {
   }
 
   true
+}
+
+// Says whether she can buy gas by some leg, but only her own would meet one of its goals.
+fn reserve_needs_own_gas(trip: Trip) -> Bool {
+  any leg in 0..trip.legs.size {
+    not offers(trip, leg).is_empty() and not lighting_goals(trip, leg).from_pack.is_empty()
+  }
 }
 
 // The better of two finished drafts has the lower rank.
@@ -89,24 +121,14 @@ fn rank(trip: Trip, draft: Draft) -> Rank {
   Rank { losses, gram_days: draft.gram_days, purchases: draft.purchases }
 }
 
-// A search that favors light drafts can use up her own canisters long before the meals that nothing
-// else can cook, or light for. If that costs a meal or a goal, this searches again with them booked
-// for those meals. If the trip has a margin, `usual` is its draft with none.
-fn search(trip: Trip, aim: Aim, width: Int, usual: Draft? = none) -> Draft {
-  lightest = beam_search(trip, [], aim, width)
+// Ranking a draft means following it through the hike, so it's only done once.
+data Candidate { draft: Draft, rank: Rank }
 
-  // It only learns late what she has to carry for a goal, and may have bought gas in the meantime.
-  may_be_heavy = aim is :reserve_that_lights and reserve_needs_own_gas(trip)
-  if lightest.losses == Losses {} and not may_be_heavy { return lightest }
-  rationed = Ration(trip, aim, usual)
-  if lightest.losses <= rationed.losses and not may_be_heavy { return lightest }
-  booked = beam_search(trip, rationed.bookings, aim, width)
-  if rank(trip, booked) < rank(trip, lightest) { booked } else { lightest }
+fn Candidate.new(trip: Trip, take draft: Draft) -> Candidate {
+  Candidate { rank: rank(trip, draft), draft }
 }
 
-// Says whether she can buy gas by some leg, but only her own would meet one of its goals.
-fn reserve_needs_own_gas(trip: Trip) -> Bool {
-  any leg in 0..trip.legs.size {
-    not offers(trip, leg).is_empty() and not lighting_goals(trip, leg).from_pack.is_empty()
-  }
+// The earlier one wins a tie.
+fn better_of(take earlier: Candidate, take later: Candidate) -> Candidate {
+  if later.rank < earlier.rank { later } else { earlier }
 }

@@ -1,6 +1,13 @@
 // Rations her own gas. A search that favors light drafts can use up the canisters that she starts
 // with, long before the meals that no shop's gas can cook, or light for. A ration says which of
 // those meals each of her canisters should be saved for, and which should be saved as the reserve.
+//
+// Her gas is shared out up to four times, in this order:
+// 1. It's judged by its pressure.
+// 2. With a margin, if that misses more meals than the plan with none, it's replaced by a try that
+//    starts from `essential_bookings`.
+// 3. If it may be possible to lose less, those steps are repeated with her gas judged by its
+//    outlook. That only wins if it does lose less.
 import ./beam { Stage, Yardstick, beam_width, coldest_pressures, gas_after }
 import ./booking { Booking }
 import ./burn { Gear }
@@ -16,7 +23,7 @@ import ./trip { Trip }
 // There's a booking for each of her usable canisters. `losses` is what she'd still lose with them.
 pub data Ration { bookings: List<Booking>, losses: Losses }
 
-// Shares her own canisters among just the meals that no new one can cook without risk.
+// If the trip has a margin, `usual` is its draft with none.
 pub fn Ration.new(trip: Trip, aim: Aim, usual: Draft? = none) -> Ration {
   by_pressure = ration_by(trip, aim, usual, :pressure(coldest_pressures(trip)))
   own = Draft(trip).held.map(held => held.value)
@@ -29,6 +36,18 @@ pub fn Ration.new(trip: Trip, aim: Aim, usual: Draft? = none) -> Ration {
   if by_outlook.losses < by_pressure.losses { by_outlook } else { by_pressure }
 }
 
+fn ration_by(trip: Trip, aim: Aim, usual: Draft?, yardstick: Yardstick) -> Ration {
+  rationed = share_out(trip, [], aim, yardstick)
+
+  // Meals at risk can use up her gas too, so those that nothing else can cook may have to go first.
+  if usual is some(known) and rationed.losses.missed > known.losses.missed {
+    return share_out(trip, essential_bookings(trip, known), aim, yardstick)
+  }
+
+  rationed
+}
+
+// Returns the demands that no shop's gas can cook.
 fn demands_on_own_gas(trip: Trip) -> List<Demand> {
   var demands = List<Demand>()
   for leg in 0..trip.legs.size {
@@ -47,17 +66,6 @@ fn least_losses(gear: Gear, own: [Held], demands: [Demand]) -> Losses {
   missed = hopeless.count(demand => demand.weather is :entered)
   lost = Set.of(hopeless.map(demand => demand.id)).size
   Losses { missed, at_risk: lost - missed }
-}
-
-fn ration_by(trip: Trip, aim: Aim, usual: Draft?, yardstick: Yardstick) -> Ration {
-  rationed = share_out(trip, [], aim, yardstick)
-
-  // Meals at risk can use up her gas too, so those that nothing else can cook may have to go first.
-  if usual is some(known) and rationed.losses.missed > known.losses.missed {
-    return share_out(trip, essential_bookings(trip, known), aim, yardstick)
-  }
-
-  rationed
 }
 
 // Books each of her canisters for those of its meals in `usual` that no new one can cook.
