@@ -8,6 +8,7 @@ import ./samples {
   blend, example, full, large, leg_with, sample_gear, summer, tea, trip_with, trip_with_pack,
   usable, winter, with_margin,
 }
+import ./exhaustive { best_score, fewest_losses }
 import ./scores { expect_borne_out, score }
 import ./trip { Leg }
 import ./trip_file
@@ -105,9 +106,9 @@ test "her other winter gas still cooks, if one canister will do as the reserve" 
   frost = List.filled_by(56, i => tea(if i % 2 == 0 { 500.0 } else { 700.0 }, -10.0, 2000))
   meals = (frost + [tea(500.0, -23.0, 2000)]).map(meal => Meal { ..meal, water_c: 5.0 })
   trip.legs = [Leg { ..leg_with([valley_230], meals), days: 29 }]
-  (missed, unlit, gram_days) = score(trip, forecast_for(trip))
-  expect (missed, unlit) == (1, 0)
-  expect gram_days / 29 <= 2620
+  result = score(trip, plan(trip))
+  expect (result.losses.missed, result.losses.unlit) == (1, 0)
+  expect result.gram_days / 29 <= 2620
 }
 
 test "a draft is charged early for the gas that its reserve will need in order to light" {
@@ -153,48 +154,12 @@ test "even the narrowest search buys the reserve, and any meal that can be bough
   }
 }
 
-// A meal that has to come from the pack, and the gas that has to be left there after it.
-data PackMeal { meal: Meal, reserve: Int }
-
-// Tries every choice of canister for every meal.
-fn fewest_missed(canisters: [Canister], meals: [PackMeal]) -> Int {
-  first = meals.first() else return 0
-  var counts = List<Int>()
-  for i, canister in canisters {
-    burn = simulate_burn(sample_gear, canister, first.meal)
-    if burn.ending is not :ready { continue }
-    var after = copy canisters
-    after[i].gas = burn.last().state.gas
-    if after.sum(left => left.gas.total()) >= first.reserve {
-      counts.push(fewest_missed(after, meals[1..]))
-    }
-  }
-
-  counts.min() else (1 + fewest_missed(canisters, meals[1..]))
-}
-
-// Returns the meals that no gas that's been on sale by then can cook.
-fn pack_meals(trip: Trip) -> List<PackMeal> {
-  var sold = List<Size>(), meals = List<PackMeal>()
-  for leg in trip.legs {
-    if leg.stop is some(stop) { sold.extend(stop.sells) }
-    for meal in leg.meals {
-      if not sold.any(kind => simulate_burn(sample_gear, full(kind), meal).ending is :ready) {
-        meals.push(PackMeal { meal, reserve: if sold.is_empty() { trip.pack.reserve } else { 0 } })
-      }
-    }
-  }
-
-  meals
-}
-
 // She could buy gas for every meal that it can cook, and save her own for the rest. A narrow search
 // of a short trip has to drop drafts, as the real one does on a long trip.
 test "no meal is lost to save weight, however narrow the search is" (seed: u64) {
   trip = trip_with_warm_spells(seed)
-  packed = trip.pack.slots.map(slot => slot.canister)
   forecast = follow(trip, best_draft(trip, 2).to_plans(trip))
-  expect forecast.missed_meals() <= fewest_missed(packed, pack_meals(trip))
+  expect forecast.missed_meals() <= fewest_losses(trip).missed
 }
 
 test "repeating a draft's use of her canisters loses no meal, and no lit reserve" (seed: u64) {
@@ -206,98 +171,29 @@ test "repeating a draft's use of her canisters loses no meal, and no lit reserve
   expect_borne_out(trip, second)
 }
 
-// From meal `at` of a leg on, buys whatever gas will do, and tries every choice of her own
-// canisters for the other meals. Returns the best counts of missed and unlit meals.
-fn fewest_unlit(trip: Trip, own: [Canister], leg: Size, at: Size) -> (Int, Int) {
-  meals = trip.legs.get(leg)?.meals else return (0, 0)
-  on_sale = trip.kinds_sold_by(leg).map(kind => full(kind))
-  if at == meals.size {
-    (missed, unlit) = fewest_unlit(trip, own, leg + 1, 0)
-    lit = meals.count(meal => {
-      lighting = own.filter(canister => sample_gear.lights_for(canister, meal))
-      lighting.sum(canister => canister.gas.total()) >= trip.pack.reserve
-        or on_sale.any(canister => sample_gear.lights_for(canister, meal))
-    })
-
-    return (missed, unlit + meals.size - lit)
-  }
-
-  var counts = List<(Int, Int)>()
-  is_bought = on_sale.any(new => simulate_burn(sample_gear, new, meals[at]).ending is :ready)
-  if is_bought { return fewest_unlit(trip, own, leg, at + 1) }
-  for i, canister in own {
-    burn = simulate_burn(sample_gear, canister, meals[at])
-    if burn.ending is not :ready { continue }
-    var after = copy own
-    after[i].gas = burn.last().state.gas
-    if not on_sale.is_empty() or after.sum(left => left.gas.total()) >= trip.pack.reserve {
-      counts.push(fewest_unlit(trip, after, leg, at + 1))
-    }
-  }
-
-  if counts.min() is some(best) { return best }
-  (missed, unlit) = fewest_unlit(trip, own, leg, at + 1)
-  (missed + 1, unlit)
-}
-
 test "meals come before the reserve, and that before weight, even in a narrow search" (seed: u64) {
   trip = trip_with_warm_spells(seed)
-  (missed, unlit, _) = score(trip, follow(trip, best_draft(trip, 2).to_plans(trip)))
-  expect (missed, unlit) == fewest_unlit(trip, trip.pack.slots.map(slot => slot.canister), 0, 0)
-}
-
-// Returns every list of `length` numbers that are below `base`.
-fn sequences(base: Int, length: Int) -> List<List<Size>> {
-  List.filled_by(base.pow(length), n => List.filled_by(length, i => Size(n / base.pow(i) % base)))
-}
-
-// Puts what the cold spell costs in its place in the score.
-fn full_score(trip: Trip, forecast: Forecast) -> (Losses, Int) {
-  (missed, unlit, gram_days) = score(trip, forecast)
-  spell = follow_cold_spell(trip, forecast)
-  (
-    Losses { missed, at_risk: spell.meals_at_risk(), unlit, cold_unlit: spell.unlit_meals(trip) },
-    gram_days,
-  )
-}
-
-// Tries every plan for a trip of one leg that leaves nothing behind.
-fn best_score(trip: Trip, max_purchases: Int) -> (Losses, Int) {
-  leg = trip.legs[0]
-  var scores = List<(Losses, Int)>()
-  for count in 0..=max_purchases {
-    for buy in sequences(leg.stop?.sells.size else 0, count).filter(picks => picks.is_sorted()) {
-      for slots in sequences(trip.pack.slots.size + count, leg.meals.size) {
-        forecast = follow(trip, [LegPlan { buy, suggestions: slots.map(slot => some(slot)) }])
-        scores.push(full_score(trip, forecast))
-      }
-    }
-  }
-
-  scores.min() else panic("there's a plan")
+  expect score(trip, best_draft(trip, 2).to_plans(trip)).losses == fewest_losses(trip)
 }
 
 test "with a fixed pack, it cooks as many meals as trying every choice does" {
   meals = random_trip(u64(each(0..12)), 1, 5).legs[0].meals
   trip = trip_with([winter, summer], 100, [leg_with(none, meals)])
-  expect full_score(trip, forecast_for(trip)) == best_score(trip, 0)
+  expect score(trip, plan(trip)) == best_score(trip, 0)
 }
 
 test "with a shop, it carries as little as trying every purchase does" {
   meals = random_trip(u64(each(0..8)), 1, 3).legs[0].meals
   trip = trip_with([], 60, [leg_with([winter, summer, large], meals)])
-  expect full_score(trip, forecast_for(trip)) == best_score(trip, 3)
-}
-
-fn meals_at_risk(trip: Trip, plans: [LegPlan]) -> Int {
-  follow_cold_spell(trip, follow(trip, plans)).meals_at_risk()
+  expect score(trip, plan(trip)) == best_score(trip, 3)
 }
 
 test "stronger gas is bought at an earlier shop to take a meal out of risk" {
   legs = [leg_with([winter, summer], []), leg_with([summer], [tea(100.0, 8.0)])]
   expect kinds_bought(forecast_for(trip_with([], 0, legs))) == [[], [summer]]
   trip = with_margin(trip_with([], 0, legs), 5)
-  expect kinds_bought(forecast_for(trip)) == [[winter], []] and meals_at_risk(trip, plan(trip)) == 0
+  expect kinds_bought(forecast_for(trip)) == [[winter], []]
+  expect score(trip, plan(trip)).losses.at_risk == 0
 }
 
 test "more gas is bought, or kept, if colder snow would burn the reserve" {
@@ -311,7 +207,7 @@ test "more gas is bought, or kept, if colder snow would burn the reserve" {
   (margin, carried) = each((0, 1), (5, 2))
   trip = with_margin(base, margin)
   expect forecast_for(trip).legs[0].start.slots.count(slot => slot.status is :usable) == carried
-  expect meals_at_risk(trip, plan(trip)) == 0
+  expect score(trip, plan(trip)).losses.at_risk == 0
 }
 
 test "the cold spell bears out what the planner expected" (seed: u64) {
@@ -338,14 +234,14 @@ test "with margins and a fixed pack, it does as well as trying every choice" {
   seed = u64(each(0..12))
   legs = [leg_with(none, random_trip(seed, 1, 5).legs[0].meals)]
   trip = with_random_margins(trip_with([winter, summer], 70, legs), seed)
-  expect full_score(trip, forecast_for(trip)) == best_score(trip, 0)
+  expect score(trip, plan(trip)) == best_score(trip, 0)
 }
 
 test "with margins and a shop, it does as well as trying every purchase" {
   seed = u64(each(0..8))
   legs = [leg_with([winter, summer, large], random_trip(seed, 1, 2).legs[0].meals)]
   trip = with_random_margins(trip_with([], 80, legs), seed)
-  expect full_score(trip, forecast_for(trip)) == best_score(trip, 3)
+  expect score(trip, plan(trip)) == best_score(trip, 3)
 }
 
 test "her winter gas is saved for weeks, if only that would keep a meal out of risk" {
@@ -355,76 +251,12 @@ test "her winter gas is saved for weeks, if only that would keep a meal out of r
   expect rank(trip, best_draft(trip, 4)).losses == Losses {}
 }
 
-// One of her own canisters, as it is in the entered weather and in the cold spell.
-data Own { entered: Canister, cold: Canister }
-
-fn cooks(canister: Canister, meal: Meal) -> Bool {
-  simulate_burn(sample_gear, canister, meal).ending is :ready
-}
-
-fn count_unlit(trip: Trip, own: [Canister], on_sale: [Canister], meals: [Meal]) -> Int {
-  meals.count(meal => {
-    lighting = own.filter(canister => sample_gear.lights_for(canister, meal))
-    lighting.sum(canister => canister.gas.total()) < trip.pack.reserve
-      and not on_sale.any(canister => sample_gear.lights_for(canister, meal))
-  })
-}
-
-// Does as `fewest_unlit` does, but through a cold spell too.
-fn fewest_losses(trip: Trip, own: [Own], leg: Size, at: Size) -> Losses {
-  meals = trip.legs.get(leg)?.meals else return Losses {}
-  on_sale = trip.kinds_sold_by(leg).map(kind => full(kind))
-  if at == meals.size {
-    var losses = fewest_losses(trip, own, leg + 1, 0)
-    losses.unlit += count_unlit(trip, own.map(one => one.entered), on_sale, meals)
-    losses.cold_unlit += count_unlit(
-      trip,
-      own.map(one => one.cold),
-      on_sale,
-      meals.map(meal => meal.in_cold_spell()),
-    )
-    return losses
-  }
-
-  (meal, cold_meal) = (meals[at], meals[at].in_cold_spell())
-  if on_sale.any(new => cooks(new, cold_meal)) { return fewest_losses(trip, own, leg, at + 1) }
-  reserve = if on_sale.is_empty() { trip.pack.reserve } else { 0 }
-  var choices = List<Losses>()
-  for i, one in own {
-    var after = copy own
-    after[i].entered.gas = simulate_burn(sample_gear, one.entered, meal).left
-    after[i].cold.gas = simulate_burn(sample_gear, one.cold, cold_meal).left
-    if not cooks(one.entered, meal) or after.sum(left => left.entered.gas.total()) < reserve {
-      continue
-    }
-
-    is_safe = cooks(one.cold, cold_meal) and after.sum(left => left.cold.gas.total()) >= reserve
-    if not is_safe {
-      after[i].cold.gas = simulate_burn(sample_gear, one.cold, meal).left
-    }
-
-    var losses = fewest_losses(trip, after, leg, at + 1)
-    if not is_safe { losses.at_risk += 1 }
-    choices.push(losses)
-  }
-
-  is_bought = on_sale.any(new => cooks(new, meal))
-  if is_bought or choices.is_empty() {
-    var losses = fewest_losses(trip, own, leg, at + 1)
-    if is_bought { losses.at_risk += 1 } else { losses.missed += 1 }
-    choices.push(losses)
-  }
-
-  choices.min() else panic("there's a choice")
-}
-
 test "meals come before risk, and that before the reserve, even in a narrow search" (seed: u64) {
   set_time_limit(120s)
 
   // The warm spells have no margin, since the model branches on each meal that could be at risk.
   trip = with_warm_spells(with_random_margins(random_trip(seed, 3, 2), seed), seed)
-  own = trip.pack.slots.map(slot => Own { entered: slot.canister, cold: slot.canister })
-  expect rank(trip, best_draft(trip, 2)).losses == fewest_losses(trip, own, 0, 0)
+  expect rank(trip, best_draft(trip, 2)).losses == fewest_losses(trip)
 }
 
 test "the last resort costs no meal, and is borne out" (seed: u64) {

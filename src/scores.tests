@@ -1,11 +1,25 @@
 // Judges a plan by its forecast alone, whatever the search made of it.
 import ./cold_spell { follow_cold_spell }
-import ./draft { Draft }
-import ./forecast { Forecast, follow }
+import ./draft { Draft, Losses }
+import ./forecast { LegPlan, follow }
 import ./trip { Trip }
 
-// Returns the meals that are missed, those for which the reserve wouldn't light, and the gram-days.
-pub fn score(trip: Trip, forecast: Forecast) -> (Int, Int, Int) {
+// The better plan has the lower score.
+pub data Score { losses: Losses, gram_days: Int }
+
+Score is Ordered
+
+// With no margin, the cold spell just repeats the entered weather.
+pub fn score(trip: Trip, plans: [LegPlan]) -> Score {
+  forecast = follow(trip, plans)
+  spell = follow_cold_spell(trip, forecast)
+  losses = Losses {
+    missed: forecast.missed_meals(),
+    at_risk: spell.meals_at_risk(),
+    unlit: forecast.unlit_meals(trip),
+    cold_unlit: spell.unlit_meals(trip),
+  }
+
   var gram_days = 0
   for i, leg in forecast.legs {
     for slot in leg.start.slots {
@@ -15,16 +29,17 @@ pub fn score(trip: Trip, forecast: Forecast) -> (Int, Int, Int) {
     }
   }
 
-  (forecast.missed_meals(), forecast.unlit_meals(trip), gram_days)
+  Score { losses, gram_days }
 }
 
+// Expects the forecast to use the draft's canisters, with the losses and weight that it counted on.
 pub fn expect_borne_out(trip: Trip, draft: Draft) {
   plans = draft.to_plans(trip)
-  forecast = follow(trip, plans)
-  (missed, _, gram_days) = score(trip, forecast)
-  expect (missed, gram_days) == (draft.losses.missed, draft.gram_days)
-  expect follow_cold_spell(trip, forecast).meals_at_risk() == draft.losses.at_risk
-  for i, leg in forecast.legs {
+  actual = score(trip, plans)
+  expect actual.losses.missed == draft.losses.missed
+  expect actual.losses.at_risk == draft.losses.at_risk
+  expect actual.gram_days == draft.gram_days
+  for i, leg in follow(trip, plans).legs {
     expect plans[i].suggestions == leg.outcomes.map(outcome => if outcome is :cooked(chosen) {
       some(chosen.slot)
     } else {
