@@ -134,7 +134,7 @@ fn model(propane_g: F64, butane_g: F64, meal: Meal, feedback: F64, seconds: F64)
   ModelBurn { propane_g: a * 44.1, butane_g: b * 58.1, celsius, pot_j, kpa }
 }
 
-test "matches a model that steps through time" (
+test "a burn matches a model that steps through time" (
   propane_g: Amount,
   butane_g: Amount,
   air_c: Air,

@@ -21,14 +21,14 @@ fn one_leg(pack: Pack, meals: [Meal], margin: Margin) -> (LegForecast, ColdLeg) 
   (forecast.legs[0], spell.legs[0])
 }
 
-test "she keeps to the planned canister, and doesn't try a meal that the plan misses" {
+test "the cold spell keeps to the planned canister, and doesn't try a meal that the plan misses" {
   meals = [tea(500.0, 25.0), tea(500.0, -40.0), tea(100.0, 8.0)]
   (_, cold) = one_leg(Pack([usable(summer), usable(winter)], 0), meals, 5)
   expect cold.outcomes is [:safe(_), :not_tried, :at_risk(_)]
   expect cold.end.slots[1] == usable(winter)
 }
 
-test "a canister that she warms starts just as warm" {
+test "a canister that she warms starts just as warm in a cold spell" {
   (_, cold) = one_leg(Pack([usable(summer)], 0), [Meal { ..tea(100.0, 8.0), canister_c: 8.0 }], 5)
   expect cold.outcomes is [:safe(_)]
 }
@@ -52,7 +52,7 @@ test "a canister that runs out in the entered air is left with nothing" {
   expect entered.end.usable_gas() > 0 and cold.end.usable_gas() == 0
 }
 
-test "its gas carries over a stop, where she buys and leaves the same canisters" {
+test "the cold spell's gas carries over a stop, where she buys and leaves the same canisters" {
   legs = [leg_with(none, [snow]), leg_with([summer], [])]
   plans = [LegPlan { suggestions: [0] }, LegPlan { buy: [0], leave: [1] }]
   slots: List<Slot> = [usable(winter), usable(large)]

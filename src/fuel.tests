@@ -8,7 +8,7 @@ test "the curve goes through each supplied point" {
   }
 }
 
-test "between points, it's within 1% of handbook values that it wasn't given" {
+test "between points, the curve is within 1% of handbook values that it wasn't given" {
   expect (propane.known_kpa(-10.0) / 345.3).is_near(1.0, 0.01)
   expect (propane.known_kpa(-42.1) / 101.3).is_near(1.0, 0.01)
   expect (butane.known_kpa(10.0) / 148.5).is_near(1.0, 0.01)
@@ -18,7 +18,7 @@ test "nothing is guessed outside the data" {
   expect propane.vapor_kpa(each(-50.001, 40.001, -300.0, F64.nan())) is none
 }
 
-test "a table has to rise" {
+test "a table of vapor pressures has to rise" {
   expect is_rising([(0.0, 100.0), (10.0, 150.0)])
   expect not is_rising([(0.0, 100.0)])
   expect not is_rising([(10.0, 150.0), (0.0, 100.0)])

@@ -19,16 +19,7 @@ fn kinds_bought(forecast: Forecast) -> List<List<Size>> {
   forecast.legs.map(leg => leg.bought().map(slot => slot.canister.kind))
 }
 
-test "the winter canister is saved for the cold meals" {
-  meals = List.filled(9, tea(500.0, 25.0)) + List.filled(3, tea(500.0, -10.0))
-  expect forecast_for(trip_with([winter, summer], 0, [leg_with(none, meals)])).missed_meals() == 0
-}
-
-test "it's still saved if the cold is weeks away, and the shops only sell summer gas" {
-  warm = leg_with([summer], List.filled_by(30, i => tea(F64(300 + i % 3 * 200), 25.0)))
-  legs = List.filled(3, warm) + [leg_with([summer], List.filled(4, tea(500.0, -4.0)))]
-  expect forecast_for(trip_with([large], 20, legs)).missed_meals() == 0
-}
+// What she buys and carries
 
 test "one large canister beats two small ones, and the reserve counts" {
   (count, reserve_g, kind) = each((12, 0, summer), (12, 20, large), (16, 0, large))
@@ -56,7 +47,7 @@ test "a reserve can take several canisters" {
     == [[summer, summer, summer]]
 }
 
-test "for the same weight, it buys fewer canisters" {
+test "for the same weight, the plan buys fewer canisters" {
   var trip = trip_with([], 200, [leg_with([summer, large], [])])
   trip.gear.kinds[large].full = blend(0.0, 200.0)
   trip.gear.kinds[large].empty_g = 200.0
@@ -69,25 +60,24 @@ test "an empty canister isn't carried on toward a reserve that's short" {
   expect forecast_for(trip).legs[0].start.slots[0].status == :left_behind
 }
 
-test "a reserve that lights is bought at an earlier shop, even for a meal that isn't cooked" {
-  legs = [leg_with([winter, summer], []), leg_with([summer], [tea(20_000.0, -10.0)])]
-  trip = trip_with([], 150, legs)
-  forecast = forecast_for(trip)
-  expect kinds_bought(forecast) == [[winter, winter], []]
-  expect forecast.missed_meals() == 1 and forecast.unlit_meals(trip) == 0
+// Saving her own gas
+
+test "the winter canister is saved for the cold meals" {
+  meals = List.filled(9, tea(500.0, 25.0)) + List.filled(3, tea(500.0, -10.0))
+  expect forecast_for(trip_with([winter, summer], 0, [leg_with(none, meals)])).missed_meals() == 0
 }
 
-test "a meal that's too cold for any gas doesn't stop the reserve from lighting for the rest" {
-  meals = [tea(500.0, -45.0), tea(500.0, -10.0)]
-  trip = trip_with([], 100, [leg_with([winter, summer], meals)])
-  forecast = forecast_for(trip)
-  expect kinds_bought(forecast) == [[winter, winter]] and forecast.unlit_meals(trip) == 1
+test "her winter gas is saved for cold meals that are weeks away, if shops only sell summer gas" {
+  warm = leg_with([summer], List.filled_by(30, i => tea(F64(300 + i % 3 * 200), 25.0)))
+  legs = List.filled(3, warm) + [leg_with([summer], List.filled(4, tea(500.0, -4.0)))]
+  expect forecast_for(trip_with([large], 20, legs)).missed_meals() == 0
 }
 
-test "a meal is cooked even if that leaves a reserve that won't light" {
-  trip = trip_with([winter, summer], 100, [leg_with(none, [tea(500.0, -10.0)])])
-  forecast = forecast_for(trip)
-  expect forecast.missed_meals() == 0 and forecast.unlit_meals(trip) == 1
+test "her winter gas is saved for weeks, if only that would keep a meal out of risk" {
+  warm = leg_with([summer], List.filled_by(20, i => tea(F64(300 + i % 3 * 200), 35.0)))
+  chilly = leg_with([summer], List.filled(4, tea(200.0, 10.0)))
+  trip = with_margin(trip_with([large], 0, [warm, warm, chilly]), 12)
+  expect rank(trip, best_draft(trip, 4)).losses == Losses {}
 }
 
 test "her winter gas is saved for weeks, if only that would light as the reserve" {
@@ -111,82 +101,7 @@ test "her other winter gas still cooks, if one canister will do as the reserve" 
   expect result.gram_days / 29 <= 2620
 }
 
-test "a draft is charged early for the gas that its reserve will need in order to light" {
-  trip = trip_with([], 50, [leg_with([winter, summer], [tea(500.0, 25.0), tea(500.0, -5.0)])])
-  draft = search(trip, :reserve_that_lights, 1)
-  expect kinds_bought(follow(trip, draft.to_plans(trip))) == [[winter]]
-}
-
-test "the forecast bears out what the planner expected" (seed: u64) {
-  trip = random_trip(seed, 3, 4)
-  expect_borne_out(trip, best_draft(trip, 6))
-}
-
-test "it also does with a spare or a low canister, and a stop that sells nothing" {
-  low = Slot {
-    canister: Canister { kind: summer, gas: blend(0.0, each(0.0, 5.0, 30.0)) },
-    status: :usable,
-  }
-
-  other = Slot { ..usable(winter), status: each(:usable, :spare) }
-  pack = Pack([other, low], each(0, 30, 125, 200) * 1_000_000)
-  meals = [tea(500.0, 20.0), tea(500.0, -5.0)]
-  legs = [leg_with(none, meals), leg_with([], meals), leg_with([summer], meals)]
-  trip = trip_with_pack(pack, legs)
-  expect_borne_out(trip, best_draft(trip, 6))
-}
-
-test "even the narrowest search buys the reserve, and any meal that can be bought" (seed: u64) {
-  trip = random_trip(seed, 3, 4)
-  var sold = List<Size>()
-  for i, leg in follow(trip, best_draft(trip, 1).to_plans(trip)).legs {
-    if trip.legs[i].stop is some(stop) { sold.extend(stop.sells) }
-    expect sold.is_empty() or leg.end.usable_gas() >= trip.pack.reserve
-    for j, meal in trip.legs[i].meals {
-      if sold.any(kind => simulate_burn(sample_gear, full(kind), meal).ending is :ready) {
-        expect leg.outcomes[j] is :cooked(_)
-      }
-
-      if sold.any(kind => sample_gear.lights_for(full(kind), meal)) {
-        expect reserve_lights(sample_gear, leg.end, meal)
-      }
-    }
-  }
-}
-
-// She could buy gas for every meal that it can cook, and save her own for the rest. A narrow search
-// of a short trip has to drop drafts, as the real one does on a long trip.
-test "no meal is lost to save weight, however narrow the search is" (seed: u64) {
-  trip = trip_with_warm_spells(seed)
-  forecast = follow(trip, best_draft(trip, 2).to_plans(trip))
-  expect forecast.missed_meals() <= fewest_losses(trip).missed
-}
-
-test "repeating a draft's use of her canisters loses no meal, and no lit reserve" (seed: u64) {
-  trip = trip_with_warm_spells(seed)
-  first = search(trip, :any_reserve, 2)
-  second = beam_search(trip, first.bookings_to_repeat(trip), :reserve_that_lights, 2)
-  losses = rank(trip, second).losses
-  expect (losses.missed, losses.unlit) <= (first.losses.missed, rank(trip, first).losses.unlit)
-  expect_borne_out(trip, second)
-}
-
-test "meals come before the reserve, and that before weight, even in a narrow search" (seed: u64) {
-  trip = trip_with_warm_spells(seed)
-  expect score(trip, best_draft(trip, 2).to_plans(trip)).losses == fewest_losses(trip)
-}
-
-test "with a fixed pack, it cooks as many meals as trying every choice does" {
-  meals = random_trip(u64(each(0..12)), 1, 5).legs[0].meals
-  trip = trip_with([winter, summer], 100, [leg_with(none, meals)])
-  expect score(trip, plan(trip)) == best_score(trip, 0)
-}
-
-test "with a shop, it carries as little as trying every purchase does" {
-  meals = random_trip(u64(each(0..8)), 1, 3).legs[0].meals
-  trip = trip_with([], 60, [leg_with([winter, summer, large], meals)])
-  expect score(trip, plan(trip)) == best_score(trip, 3)
-}
+// Guarding against a cold spell
 
 test "stronger gas is bought at an earlier shop to take a meal out of risk" {
   legs = [leg_with([winter, summer], []), leg_with([summer], [tea(100.0, 8.0)])]
@@ -210,18 +125,14 @@ test "more gas is bought, or kept, if colder snow would burn the reserve" {
   expect score(trip, plan(trip)).losses.at_risk == 0
 }
 
-test "the cold spell bears out what the planner expected" (seed: u64) {
-  trip = with_random_margins(random_trip(seed, 3, 4), seed)
-  expect_borne_out(trip, search(trip, :reserve_that_lights, 3))
-}
+// A reserve that lights
 
-test "it also does when the reserve is within a gram of being burned" {
-  snow = Meal { ..tea(0.0, -1.0), snow_to_melt_g: 490.0 }
-  legs = [leg_with([], [snow, tea(100.0, -18.0)]), leg_with([], [snow])]
-  reserve = each(86, 92, 93, 186, 192, 193) * 1_000_000 + each(0..10) * 100_000
-  pack = Pack([usable(winter), usable(summer)], reserve)
-  trip = with_margin(trip_with_pack(pack, legs), 8)
-  expect_borne_out(trip, search(trip, :reserve_that_lights, 3))
+test "a reserve that lights is bought at an earlier shop, even for a meal that isn't cooked" {
+  legs = [leg_with([winter, summer], []), leg_with([summer], [tea(20_000.0, -10.0)])]
+  trip = trip_with([], 150, legs)
+  forecast = forecast_for(trip)
+  expect kinds_bought(forecast) == [[winter, winter], []]
+  expect forecast.missed_meals() == 1 and forecast.unlit_meals(trip) == 0
 }
 
 test "a reserve that lights in the cold spell is bought, even for a meal that isn't cooked" {
@@ -230,25 +141,137 @@ test "a reserve that lights in the cold spell is bought, even for a meal that is
   expect kinds_bought(forecast_for(with_margin(trip, 5))) == [[winter]]
 }
 
-test "with margins and a fixed pack, it does as well as trying every choice" {
+test "a meal that's too cold for any gas doesn't stop the reserve from lighting for the rest" {
+  meals = [tea(500.0, -45.0), tea(500.0, -10.0)]
+  trip = trip_with([], 100, [leg_with([winter, summer], meals)])
+  forecast = forecast_for(trip)
+  expect kinds_bought(forecast) == [[winter, winter]] and forecast.unlit_meals(trip) == 1
+}
+
+test "a meal is cooked even if that leaves a reserve that won't light" {
+  trip = trip_with([winter, summer], 100, [leg_with(none, [tea(500.0, -10.0)])])
+  forecast = forecast_for(trip)
+  expect forecast.missed_meals() == 0 and forecast.unlit_meals(trip) == 1
+}
+
+test "a draft is charged early for the gas that its reserve will need in order to light" {
+  trip = trip_with([], 50, [leg_with([winter, summer], [tea(500.0, 25.0), tea(500.0, -5.0)])])
+  draft = search(trip, :reserve_that_lights, 1)
+  expect kinds_bought(follow(trip, draft.to_plans(trip))) == [[winter]]
+}
+
+// The fallback, which repeats an earlier draft
+
+test "repeating a draft's use of her canisters loses no meal, and no lit reserve" (seed: u64) {
+  trip = trip_with_warm_spells(seed)
+  first = search(trip, :any_reserve, 2)
+  second = beam_search(trip, first.bookings_to_repeat(trip), :reserve_that_lights, 2)
+  losses = rank(trip, second).losses
+  expect (losses.missed, losses.unlit) <= (first.losses.missed, rank(trip, first).losses.unlit)
+  expect_borne_out(trip, second)
+}
+
+test "repeating the usual draft with a margin loses no more, and is borne out" (seed: u64) {
+  trip = with_random_margins(random_trip(seed, 3, 4), seed)
+  usual = usual_draft(trip.without_margin(), 2)
+  guarded = beam_search(trip, usual.bookings_to_repeat(trip), :reserve_that_lights, 2)
+  expect rank(trip, guarded).losses <= rank(trip, usual).losses
+  expect_borne_out(trip, guarded)
+}
+
+// The forecast agrees with the draft
+
+test "the forecast bears out what the planner expected" (seed: u64) {
+  trip = random_trip(seed, 3, 4)
+  expect_borne_out(trip, best_draft(trip, 6))
+}
+
+test "the forecast bears out a plan with a spare or a low canister, and a stop with no gas" {
+  low = Slot {
+    canister: Canister { kind: summer, gas: blend(0.0, each(0.0, 5.0, 30.0)) },
+    status: :usable,
+  }
+
+  other = Slot { ..usable(winter), status: each(:usable, :spare) }
+  pack = Pack([other, low], each(0, 30, 125, 200) * 1_000_000)
+  meals = [tea(500.0, 20.0), tea(500.0, -5.0)]
+  legs = [leg_with(none, meals), leg_with([], meals), leg_with([summer], meals)]
+  trip = trip_with_pack(pack, legs)
+  expect_borne_out(trip, best_draft(trip, 6))
+}
+
+test "the cold spell bears out what the planner expected" (seed: u64) {
+  trip = with_random_margins(random_trip(seed, 3, 4), seed)
+  expect_borne_out(trip, search(trip, :reserve_that_lights, 3))
+}
+
+test "the cold spell bears out a plan that comes within a gram of burning the reserve" {
+  snow = Meal { ..tea(0.0, -1.0), snow_to_melt_g: 490.0 }
+  legs = [leg_with([], [snow, tea(100.0, -18.0)]), leg_with([], [snow])]
+  reserve = each(86, 92, 93, 186, 192, 193) * 1_000_000 + each(0..10) * 100_000
+  pack = Pack([usable(winter), usable(summer)], reserve)
+  trip = with_margin(trip_with_pack(pack, legs), 8)
+  expect_borne_out(trip, search(trip, :reserve_that_lights, 3))
+}
+
+// As good as trying everything
+
+test "with a fixed pack, the search cooks as many meals as trying every choice does" {
+  meals = random_trip(u64(each(0..12)), 1, 5).legs[0].meals
+  trip = trip_with([winter, summer], 100, [leg_with(none, meals)])
+  expect score(trip, plan(trip)) == best_score(trip, 0)
+}
+
+test "with a shop, the plan carries as little as trying every purchase does" {
+  meals = random_trip(u64(each(0..8)), 1, 3).legs[0].meals
+  trip = trip_with([], 60, [leg_with([winter, summer, large], meals)])
+  expect score(trip, plan(trip)) == best_score(trip, 3)
+}
+
+test "with margins and a fixed pack, the search does as well as trying every choice" {
   seed = u64(each(0..12))
   legs = [leg_with(none, random_trip(seed, 1, 5).legs[0].meals)]
   trip = with_random_margins(trip_with([winter, summer], 70, legs), seed)
   expect score(trip, plan(trip)) == best_score(trip, 0)
 }
 
-test "with margins and a shop, it does as well as trying every purchase" {
+test "with margins and a shop, the search does as well as trying every purchase" {
   seed = u64(each(0..8))
   legs = [leg_with([winter, summer, large], random_trip(seed, 1, 2).legs[0].meals)]
   trip = with_random_margins(trip_with([], 80, legs), seed)
   expect score(trip, plan(trip)) == best_score(trip, 3)
 }
 
-test "her winter gas is saved for weeks, if only that would keep a meal out of risk" {
-  warm = leg_with([summer], List.filled_by(20, i => tea(F64(300 + i % 3 * 200), 35.0)))
-  chilly = leg_with([summer], List.filled(4, tea(200.0, 10.0)))
-  trip = with_margin(trip_with([large], 0, [warm, warm, chilly]), 12)
-  expect rank(trip, best_draft(trip, 4)).losses == Losses {}
+// Narrow searches. On a short trip they have to drop drafts, as the real one does on a long trip.
+
+test "even the narrowest search buys the reserve, and any meal that can be bought" (seed: u64) {
+  trip = random_trip(seed, 3, 4)
+  var sold = List<Size>()
+  for i, leg in follow(trip, best_draft(trip, 1).to_plans(trip)).legs {
+    if trip.legs[i].stop is some(stop) { sold.extend(stop.sells) }
+    expect sold.is_empty() or leg.end.usable_gas() >= trip.pack.reserve
+    for j, meal in trip.legs[i].meals {
+      if sold.any(kind => simulate_burn(sample_gear, full(kind), meal).ending is :ready) {
+        expect leg.outcomes[j] is :cooked(_)
+      }
+
+      if sold.any(kind => sample_gear.lights_for(full(kind), meal)) {
+        expect reserve_lights(sample_gear, leg.end, meal)
+      }
+    }
+  }
+}
+
+// She could buy gas for every meal that it can cook, and save her own for the rest.
+test "no meal is lost to save weight, however narrow the search is" (seed: u64) {
+  trip = trip_with_warm_spells(seed)
+  forecast = follow(trip, best_draft(trip, 2).to_plans(trip))
+  expect forecast.missed_meals() <= fewest_losses(trip).missed
+}
+
+test "meals come before the reserve, and that before weight, even in a narrow search" (seed: u64) {
+  trip = trip_with_warm_spells(seed)
+  expect score(trip, best_draft(trip, 2).to_plans(trip)).losses == fewest_losses(trip)
 }
 
 test "meals come before risk, and that before the reserve, even in a narrow search" (seed: u64) {
@@ -257,12 +280,4 @@ test "meals come before risk, and that before the reserve, even in a narrow sear
   // The warm spells have no margin, since the model branches on each meal that could be at risk.
   trip = with_warm_spells(with_random_margins(random_trip(seed, 3, 2), seed), seed)
   expect rank(trip, best_draft(trip, 2)).losses == fewest_losses(trip)
-}
-
-test "the last resort costs no meal, and is borne out" (seed: u64) {
-  trip = with_random_margins(random_trip(seed, 3, 4), seed)
-  usual = usual_draft(trip.without_margin(), 2)
-  guarded = beam_search(trip, usual.bookings_to_repeat(trip), :reserve_that_lights, 2)
-  expect rank(trip, guarded).losses <= rank(trip, usual).losses
-  expect_borne_out(trip, guarded)
 }

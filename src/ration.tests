@@ -4,7 +4,7 @@ import ./planner { best_draft }
 import ./samples { full, large, leg_with, summer, tea, trip_with, winter, with_margin }
 import ./scores { expect_borne_out }
 
-test "with her canisters booked, it misses no more than the ration, and is borne out" (seed: u64) {
+test "a search with a ration's bookings misses no more than it did, and is borne out" (seed: u64) {
   trip = trip_with_warm_spells(seed)
   aim = each(Aim.all)
   rationed = Ration(trip, aim)

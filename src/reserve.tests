@@ -18,7 +18,7 @@ test "neither a spare nor a canister that was left behind makes the reserve ligh
   expect not reserve_lights(sample_gear, Pack([other, usable(summer)], 1), tea(500.0, -5.0))
 }
 
-test "it goes by the meal's altitude and the canister's exact temperature, and not by the pot" {
+test "the reserve lights by the altitude and the canister's exact temperature, not by the pot" {
   pack = Pack([usable(summer)], 1)
   expect not reserve_lights(sample_gear, pack, tea(500.0, 3.0))
   expect reserve_lights(sample_gear, pack, tea(50_000.0, 3.4))
