@@ -3,7 +3,8 @@
 # Aiming for a reserve that lights would cost a meal on each of them.
 import random
 
-from report_rules import check_trip, example
+from harness import example
+from report_rules import check_trip
 
 
 def trip_with_butane():

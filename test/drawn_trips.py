@@ -1,6 +1,6 @@
 # Draws short hikes, with odd packs and stops.
 from burn_model import heat_needed_j
-from report_rules import example
+from harness import example
 
 
 def random_meal(rng, name):

@@ -1,12 +1,11 @@
 #!/usr/bin/env python3
 # Draws hikes backward from a plan that cooks every meal, so the program has no excuse to miss one.
 # Each canister has its own weather, and is given meals there until it can cook no more.
-import random
-import sys
 from functools import cache
 
 from burn_model import Model
-from report_rules import example, model_kpa, run_program
+from harness import check_drawn, count_argument, example, run_program
+from report_rules import model_kpa
 
 # These are the temperatures between which each kind is near its limit.
 frosts = {
@@ -69,7 +68,7 @@ def any_gases(rng):
     return shares
 
 
-def check(shares, rng):
+def check_every_meal(shares, rng):
     trip = gear()
     trip["pack"] = [{"canister": name} for name, _ in rng.sample(shares, len(shares))]
     trip["days"] = days = [dict(day) for _, own_days in shares for day in own_days]
@@ -88,13 +87,7 @@ def check(shares, rng):
     assert run.returncode == 0, run.stdout.split("\n\n")[0]
 
 
-seeds = range(int(sys.argv[1]) if len(sys.argv) > 1 else 30)
-hikes = [(draw, seed) for draw in [warm_then_frost, any_gases] for seed in seeds]
-failures = []
-for draw, seed in hikes + [(six_months, 0)]:
-    rng = random.Random(seed)
-    try:
-        check(draw(rng), rng)
-    except AssertionError as error:
-        failures.append(f"{draw.__name__}, seed {seed}: {error}")
-sys.exit("\n".join(failures) or 0)
+seeds = range(count_argument(30))
+check_drawn(warm_then_frost, check_every_meal, seeds)
+check_drawn(any_gases, check_every_meal, seeds)
+check_drawn(six_months, check_every_meal, [0])

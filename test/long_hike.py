@@ -2,11 +2,11 @@
 # Plans a six-month hike with the built program, and checks the rules against the printed report.
 import math
 import random
-import sys
 
-from report_rules import check_trip, example
+from harness import count_argument, example
+from report_rules import check_trip
 
-day_count = int(sys.argv[1]) if len(sys.argv) > 1 else 180
+day_count = count_argument(180)
 trip = example()
 kinds = [kind["name"] for kind in trip["canisters"]]
 rng = random.Random(1)

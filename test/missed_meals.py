@@ -1,18 +1,12 @@
 #!/usr/bin/env python3
 # Runs six months in which every meal is missed, so that a large pack is tried at many temperatures.
-import json
-import os
-import subprocess
-from pathlib import Path
-
-from report_rules import check_trip, example
+from harness import example, run_program
+from report_rules import check_trip
 
 
 def warming_lines(trip):
-    Path("trip.json").write_text(json.dumps(trip))
-    command = [os.environ["PROGRAM"], "trip.json"]
-    run = subprocess.run(command, capture_output=True, encoding="utf-8", timeout=60)
-    assert (run.returncode, run.stderr) == (1, ""), run
+    run = run_program(trip, timeout=60)
+    assert run.returncode == 1, run
     return [line for line in run.stdout.splitlines() if "To cook it" in line]
 
 

@@ -1,16 +1,13 @@
 # Runs the built program on a trip, and checks the rules in NOTES.md against the printed report.
-import json
 import math
-import os
 import re
-import subprocess
 from bisect import bisect_left
 from collections import Counter
 from contextlib import contextmanager
 from dataclasses import dataclass
-from pathlib import Path
 
 from burn_model import Model
+from harness import run_program
 
 rounding_g = 0.0501  # Each printed amount is rounded to a tenth of a gram.
 
@@ -32,10 +29,6 @@ class Canister:
 
     def __post_init__(self):
         self.other_blend = self.blend  # This is for the weather that isn't being followed.
-
-
-def example():
-    return json.loads((Path(__file__).parent / "../examples/high-route.json").read_text())
 
 
 def split_into_legs(days):
@@ -445,14 +438,6 @@ class Reader:
         else:
             lights = surplus_kpa(int(celsius)) >= -model_kpa
             self.check(lights and surplus_kpa(int(celsius) - 1) < model_kpa, "it lights down to that")
-
-
-def run_program(trip, margin=0):
-    Path("trip.json").write_text(json.dumps(trip))
-    command = [os.environ["PROGRAM"], "trip.json", *(["--colder", str(margin)] if margin else [])]
-    run = subprocess.run(command, capture_output=True, encoding="utf-8")
-    assert run.stderr == "", run.stderr
-    return run
 
 
 def check_trip(trip, margin=0):

@@ -2,14 +2,12 @@
 # Draws hikes on which only her own gas would light as the reserve. She could set enough of it aside
 # by hand, as spares, so the program's plan should be no heavier than that one.
 import math
-import random
 import re
-import sys
 
-from report_rules import example, run_program
+from harness import check_drawn, count_argument, example, run_program
 
 
-def frosty_trip(rng, margin):
+def frosty_trip(rng, margin=0):
     """Makes weeks of frost, and a last morning that's too cold to cook on any of her gas."""
     trip = example()
     trip["reserve_g"] = rng.choice([20, 50, 150, 250])
@@ -37,11 +35,15 @@ def gram_days(trip, margin):
     return sum((int(to or at) - int(at) + 1) * int(g.replace(",", "")) for at, to, g in legs)
 
 
-failures = []
-for seed in range(int(sys.argv[1]) if len(sys.argv) > 1 else 16):
-    margin = 3 if seed % 4 == 0 else 0
-    trip = frosty_trip(random.Random(seed), margin)
+def check_weight(trip, margin):
     planned, by_hand = gram_days(trip, margin), gram_days(with_spares(trip), margin)
-    if planned > by_hand:
-        failures.append(f"seed {seed}: she carries {planned} gram-days, and {by_hand} would do")
-sys.exit("\n".join(failures) or 0)
+    assert planned <= by_hand, f"she carries {planned} gram-days, and {by_hand} would do"
+
+
+def frosty_trip_with_margin(rng):
+    return frosty_trip(rng, margin=3)
+
+
+seeds = range(count_argument(16))
+check_drawn(frosty_trip, lambda trip, _: check_weight(trip, 0), [s for s in seeds if s % 4 != 0])
+check_drawn(frosty_trip_with_margin, lambda trip, _: check_weight(trip, 3), seeds[::4])

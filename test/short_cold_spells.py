@@ -1,15 +1,11 @@
 #!/usr/bin/env python3
 # Checks the reports of many short hikes that have margins.
-import random
-import sys
-from collections import Counter
-
 from drawn_trips import random_trip, tight_trip
+from harness import check_drawn, count_argument
 from report_rules import check_trip
 
 
-def check_cold_spell(make_trip, rng):
-    trip = make_trip(rng)
+def check_cold_spell(trip, rng):
     usual = check_trip(trip)
     for day in trip["days"]:
         if rng.random() < 0.3:
@@ -19,14 +15,9 @@ def check_cold_spell(make_trip, rng):
     return seen
 
 
-seen = Counter()
-for seed in range(int(sys.argv[1]) if len(sys.argv) > 1 else 200):
-    try:
-        seen += check_cold_spell(random_trip, random.Random(seed))
-        if seed % 4 == 0:
-            seen += check_cold_spell(tight_trip, random.Random(seed))
-    except AssertionError as error:
-        sys.exit(f"seed {seed}: {error}")
+seeds = range(count_argument(200))
+seen = check_drawn(random_trip, check_cold_spell, seeds)
+seen += check_drawn(tight_trip, check_cold_spell, seeds[::4])
 
 reasons = ["too little pressure", "loses pressure", "some of the reserve"]
 warnings = ["short", "wouldn't light", "unlit spare"]
