@@ -36,6 +36,9 @@ class Burn:
     least_kpa: float
     heat_share: float
 
+    def is_ready(self):
+        return self.heat_share > 0.999
+
 
 class Model:
     def __init__(self, trip):

@@ -5,7 +5,7 @@ from functools import cache
 
 from burn_model import Model
 from harness import check_drawn, count_argument, example, run_program
-from report_rules import model_kpa
+from pack_model import model_kpa
 
 # These are the temperatures between which each kind is near its limit.
 frosts = {
@@ -42,7 +42,7 @@ def days_on(name, celsius, water_ml):
     blend, days = model.full(kind), []
     while True:
         burn = model.burn(kind, blend, day | day["meals"][0], trip["stove"]["min_kpa"] + model_kpa)
-        if burn.heat_share < 0.999:
+        if not burn.is_ready():
             return days
         blend = burn.blend
         days.append(day)
