@@ -39,6 +39,7 @@ The cold spell:
 - There's a cold spell just when some day has a margin above 0, even a day with no meals. The report's second line then counts the meals at risk.
 - A meal that would be refused if its air were lower by its margin is bad input.
 - A meal at risk burns its canister's cold-spell gas in the entered air, whatever that leaves of the reserve.
+- Nothing is bought or kept for the cold spell on a leg with no meals, even if its pack is then short of the reserve.
 - A leg lists its meals at risk after its missed meals. Each has the first temperature that fails, going down from the entered air by whole degrees.
 
 The rest of the report:
