@@ -1,5 +1,7 @@
 import ./beam { beam_search }
+import ./cold_spell { follow_cold_spell }
 import ./drawn_trips { random_trip, trip_with_warm_spells, with_random_margins, with_warm_spells }
+import ./forecast { follow }
 import ./planner { best_draft }
 import ./samples { full, large, leg_with, summer, tea, trip_with, winter, with_margin }
 import ./scores { expect_borne_out }
@@ -53,4 +55,24 @@ test "what's saved for a later leg also serves as an earlier one's reserve" {
   legs = [-5.0, -20.0].map(air_c => leg_with([summer], [tea(20_000.0, air_c)]))
   trip = trip_with([large, winter], 20, legs)
   expect Ration(trip, :reserve_that_lights).bookings.map(booking => booking.free_from_leg) == [0, 2]
+}
+
+test "cooking a draft's meals again gives each leg's gas, in the cold spell too" (seed: u64) {
+  var trip = with_random_margins(random_trip(seed, 3, 2), seed)
+  for edit leg in trip.legs {
+    if edit leg.stop is some(stop) { stop.sells = [] }
+  }
+
+  yardstick = Yardstick.pressure(coldest_pressures(trip))
+  stages = List.filled_by(trip.legs.size, leg => Stage(trip, leg, :any_reserve, yardstick, 2))
+  finished = beam_search(trip, [], :any_reserve, 2)
+  forecast = follow(trip, finished.to_plans(trip))
+  spell = follow_cold_spell(trip, forecast)
+  ends = leg_ends(trip, stages, finished)
+  for leg in 0..trip.legs.size {
+    held = ends[leg].held
+    expect held.map(one => one.canister) == forecast.legs[leg].end.slots.map(slot => slot.canister)
+    expect held.map(one => copy one.canister_in(:cold))
+      == spell.legs[leg].end.slots.map(slot => slot.canister)
+  }
 }
